@@ -1,0 +1,36 @@
+pub fn place(path: [u8]) -> Place { Place.parse(path) else panic("the path isn't absolute") }
+
+fn tidied(path: Str) -> Text? { Place.parse(path)?.path().utf8_lossy() }
+
+test tidied {
+  "/"                 => "/"
+  "/data"             => "/data"
+  "/data/"            => "/data"
+  "//data///old/./"   => "/data/old"
+  "/data/../database" => "/database"
+  "/../.."            => "/"
+  "/.../..a/.b"       => "/.../..a/.b"
+  "/my disk"          => "/my disk"
+  "data"              => none
+  ""                  => none
+}
+
+fn holds(outer: Str, inner: Str) -> Bool { place(outer).contains(place(inner)) }
+
+test holds {
+  "/data", "/data"        => true
+  "/data/", "/data"       => true
+  "/data", "/data/a/b"    => true
+  "/", "/data"            => true
+  "/data", "/database"    => false
+  "/data", "/data old"    => false
+  "/data", "/Data"        => false
+  "/data", "/srv/data"    => false
+  "/data/photos", "/data" => false
+  "/data", "/"            => false
+}
+
+test "a name keeps all of its bytes" (name: List<u8>) {
+  path = concat(["/x", name.filter(byte => byte != '/')])
+  expect place(path).path() == path
+}

@@ -1,0 +1,84 @@
+// Works out what is left in sight when a list of mounts is made in order. A mount is known by its
+// position in that list.
+import ./places { Place }
+
+pub data Mount { line_number: Int, source: List<u8>, place: Place, filesystem_type: List<u8> }
+
+// The culprit is the first later mount at the same place or higher up, if there is one.
+pub spec fn is_culprit(mounts: [Mount], at: Int, culprit: Size?) -> Bool {
+  if not 0 <= at < mounts.size { return false }
+  match culprit {
+    some(by) => at < by < mounts.size
+      and mounts[by].place.contains(mounts[at].place)
+      and every other in at + 1..by { not mounts[other].place.contains(mounts[at].place) }
+    none => every later in at + 1..mounts.size {
+      not mounts[later].place.contains(mounts[at].place)
+    }
+  }
+}
+
+// Gives each mount the position of the one that hid it, or none if it's still visible.
+pub fn find_culprits(mounts: [Mount]) -> List<Size?> {
+  claim result.size == mounts.size
+  claim every at, culprit in result { is_culprit(mounts, at, culprit) }
+
+  // Nothing is blamed on a mount inside it, or on one whose name only begins the same way.
+  claim every at, culprit in result {
+    if culprit is some(by) {
+      hidden = mounts[at].place.path()
+      blamed = mounts[by].place.path()
+      blamed == "/" or hidden == blamed or hidden.starts_with(blamed + "/")
+    }
+  }
+
+  // Going backward, we know the next mount at each place, so no mount is compared with all the
+  // rest.
+  var culprits = List<Size?>.filled(mounts.size, none), next_mount = Map<List<u8>, Size>()
+  for at, mount in reverse mounts {
+    invariant culprits.size == mounts.size
+    invariant every done in at..mounts.size { is_culprit(mounts, done, culprits[done]) }
+    invariant every key, next in next_mount {
+      at <= next < mounts.size and mounts[next].place.key == key
+    }
+
+    invariant every done in at..mounts.size {
+      next_mount.get(mounts[done].place.key) is some(next) and next <= done
+    }
+
+    culprits[at] = earliest_at_or_above(mount.place, next_mount)
+    next_mount[mount.place.key] = at
+  }
+
+  culprits
+}
+
+fn earliest_at_or_above(place: Place, positions: Map<List<u8>, Size>) -> Size? {
+  claim if result is some(earliest) {
+    any key, position in positions { place.key.starts_with(key) and position == earliest }
+  }
+
+  claim every key, position in positions {
+    if key.ends_with("/") and place.key.starts_with(key) {
+      result is some(earliest) and earliest <= position
+    }
+  }
+
+  var found: Size? = none
+  for end, byte in place.key {
+    invariant if found is some(earliest) {
+      any key, position in positions { place.key.starts_with(key) and position == earliest }
+    }
+
+    invariant every key, position in positions {
+      if key.size <= end and key.ends_with("/") and place.key.starts_with(key) {
+        found is some(earliest) and earliest <= position
+      }
+    }
+
+    if byte == '/' and positions.get(place.key[..end + 1]) is some(position) {
+      found = min(position, found else position)
+    }
+  }
+
+  found
+}

@@ -1,0 +1,103 @@
+// Reads a saved mount table into the mounts that can be trusted, and warnings about the rest.
+import ./mntent { Entry, Mntent }
+import ./places { Place }
+import ./replay { Mount }
+
+pub table Flaw         | message: Str {
+  zero_byte            | "holds a zero byte, so it may have been cut short"
+  too_long             | "is longer than the C library can read"
+  passed_over          | "is passed over by the C library, as an autofs mount marked \"ignore\" is"
+  no_mount_point       | "has no mount point"
+  relative_mount_point | "has no mount point that starts with /"
+  ends_at_mount_point  | "ends at its mount point, which may have been cut short"
+  stray_fields         | "has stray fields, so its mount point may have been split or cut short"
+  missing_fields       | "lacks its last fields, so it may have been cut short"
+  no_line_ending       | "has no line ending, so the table may have been cut short there"
+}
+
+// `is_replayed` says that the line's mount was used all the same.
+pub data Warning { line_number: Int, flaw: Flaw, is_replayed: Bool }
+
+pub data SavedTable { mounts: List<Mount>, warnings: List<Warning> }
+
+// A machine always has a mount, so a table with none is a failed copy.
+pub fn SavedTable.is_complete(self) -> Bool { @warnings.is_empty() and not @mounts.is_empty() }
+
+// What one line gave. A blank line or a comment gives neither.
+data Reading { mount: Mount? = none, flaw: Flaw? = none }
+
+const blanks = ascii_set(" \t")  // getmntent_r splits a line at these alone.
+const named_field_count = 4
+const whole_field_count = 6  // Two numbers, for dump and fsck, follow the named fields.
+
+pub fn SavedTable.read(contents: [u8], max_line_bytes: Int = mntent.max_line_bytes) -> SavedTable {
+  var saved = SavedTable { mounts: [], warnings: [] }
+  lines = contents.lines()
+  for at, line in lines {
+    line_number = at + 1
+    Reading { mount, flaw } = read_line(line, line_number, max_line_bytes)
+    is_replayed = mount is not none
+    if mount is some(trusted) { saved.mounts.push(trusted) }
+    if flaw is some(found) {
+      saved.warnings.push(Warning { line_number, flaw: found, is_replayed })
+    }
+
+    if line_number == lines.size and not contents.ends_with("\n") {
+      saved.warnings.push(Warning { line_number, flaw: :no_line_ending, is_replayed })
+    }
+  }
+
+  saved
+}
+
+fn read_line(line: [u8], line_number: Int, max_line_bytes: Int) -> Reading {
+  // No entry is dropped silently.
+  claim result.mount is not none or result.flaw is not none or is_blank_or_comment(line)
+
+  if line.has(0) { return Reading { flaw: :zero_byte } }
+  if is_blank_or_comment(line) { return Reading {} }
+  if line.size > max_line_bytes { return Reading { flaw: :too_long } }
+
+  entry = Mntent.parse_line(line) else return Reading { flaw: :passed_over }
+  check_entry(entry, line.split_in(blanks).filter(word => not word.is_empty()), line_number)
+}
+
+fn is_blank_or_comment(line: [u8]) -> Bool {
+  start = line.skip(0, blanks)
+  start == line.size or line[start] == '#'
+}
+
+// getmntent_r accepts any line. It returns an empty text for a missing field, and says nothing of
+// what follows the options, so that part is judged by the line's own `words`.
+fn check_entry(entry: Entry, words: [[u8]], line_number: Int) -> Reading {
+  claim result.mount is not none or result.flaw is not none
+
+  // A mount point is only trusted if another field follows it, which shows that it's whole.
+  claim if result.mount is some(mount) {
+    entry.filesystem_type.size > 0 and Place.parse(entry.mount_point) == mount.place
+  }
+
+  // A line passes without a warning exactly when it has an absolute mount point and is whole.
+  claim (result.flaw is none)
+    == (entry.mount_point.starts_with("/")
+      and entry.filesystem_type.size > 0
+      and entry.options.size > 0
+      and words.size == 6
+      and words[4..].all(word => word.to_int() is not none))
+
+  if entry.mount_point.size == 0 { return Reading { flaw: :no_mount_point } }
+  place = Place.parse(entry.mount_point) else return Reading { flaw: :relative_mount_point }
+
+  // What reads as /data here may have been /database.
+  if entry.filesystem_type.size == 0 { return Reading { flaw: :ends_at_mount_point } }
+
+  // So it may here, if a cut line ran into the next one. Or it was "/data old", with a bare space.
+  numbers = words[min(named_field_count, words.size)..]
+  if words.size > whole_field_count or not numbers.all(word => word.to_int() is not none) {
+    return Reading { flaw: :stray_fields }
+  }
+
+  mount = Mount { line_number, source: entry.source, place, filesystem_type: entry.filesystem_type }
+  is_whole = entry.options.size > 0 and words.size == whole_field_count
+  Reading { mount, flaw: if is_whole { none } else { :missing_fields } }
+}

@@ -1,0 +1,111 @@
+// Words the results for the operator.
+import ./replay { Mount }
+import ./saved_table { SavedTable, Warning }
+
+pub table Verdict | exit_code: u8 {
+  all_visible     | 0
+  some_hidden     | 1
+  incomplete      | 3
+}
+
+pub data Report { text: Text, verdict: Verdict }
+
+const opening = "This report takes line order as mount order.\n"
+
+pub fn Report.of(saved: SavedTable) -> Report {
+  claim result.text.starts_with(opening)
+  claim (result.verdict is :incomplete) == (saved.warnings.size > 0 or saved.mounts.size == 0)
+
+  culprits = replay.find_culprits(saved.mounts)
+  hidden_count = culprits.count(culprit => culprit is not none)
+  verdict: Verdict = if not saved.is_complete() {
+    :incomplete
+  } else if hidden_count > 0 {
+    :some_hidden
+  } else {
+    :all_visible
+  }
+
+  sections = [
+    hidden_section(saved.mounts, culprits),
+    root_note(saved.mounts, culprits),
+    saved.warnings.map(warning => warning_line(warning)).join(""),
+    verdict_line(verdict, hidden_count, saved.mounts.size),
+  ]
+  body = sections.filter(section => not section.is_empty()).join("\n")
+  Report { text: "{opening}\n{body}", verdict }
+}
+
+fn hidden_section(mounts: [Mount], culprits: [Size?]) -> Text {
+  var text = ""
+  for at, mount in mounts {
+    by = culprits[at] else continue
+    culprit = mounts[by]
+    position = if culprit.place.key == mount.place.key { "at the same place" } else { "higher up" }
+    text.add("Hidden: {described(mount)}\n  covered {position} by {described(culprit)}")
+    if culprits[by] is some(next) {
+      text.add(", itself hidden by line {mounts[next].line_number}")
+    }
+
+    text.add("\n")
+  }
+
+  text
+}
+
+// This is where line order most often differs from mount order in a real table.
+fn root_note(mounts: [Mount], culprits: [Size?]) -> Text {
+  for at, mount in mounts {
+    if culprits[at] is some(by) and mounts[by].place.is_root() and not mount.place.is_root() {
+      return """
+        Note: a mount listed before / may have been moved onto it at boot, as /proc, /sys and /dev
+        often are. It would then still be visible, which line order can't show.
+
+        """
+    }
+  }
+
+  ""
+}
+
+fn warning_line(warning: Warning) -> Text {
+  outcome = if warning.is_replayed { "It was replayed." } else { "It was left out." }
+  "Warning: line {warning.line_number} {warning.flaw.message}. {outcome}\n"
+}
+
+fn verdict_line(verdict: Verdict, hidden_count: Int, mount_count: Int) -> Text {
+  claim result.starts_with("Verdict: INCOMPLETE") == (verdict is :incomplete)
+
+  tally = "{hidden_count} of {mount_count.with_noun("mount", "mounts")} hidden"
+  match verdict {
+    :all_visible | :some_hidden => "Verdict: {tally}.\n"
+    :incomplete if mount_count == 0 =>
+      "Verdict: INCOMPLETE. No mount could be read from the table.\n"
+    :incomplete => "Verdict: INCOMPLETE. {tally}, going only by what could be read.\n"
+  }
+}
+
+fn described(mount: Mount) -> Text {
+  details =
+    "{printable(mount.source)}, {printable(mount.filesystem_type)}, line {mount.line_number}"
+  "{printable(mount.place.path())} ({details})"
+}
+
+// Anyone who can mount chooses these bytes, so they mustn't forge a line or drive the terminal.
+// Escapes are in octal, as they are in the table.
+fn printable(field: [u8]) -> Text {
+  var text = "", at = 0
+  while at < field.size {
+    if field.decode_char(at) is some((char, size))
+        and not char.is_unsafe_to_print()
+        and char is not '\\' | '"' {
+      text.push_char(char)
+      at += size
+    } else {
+      text.add("\\{Int(field[at]).to_radix(8, 3)}")
+      at += 1
+    }
+  }
+
+  if field.has(' ') { "\"{text}\"" } else { text }
+}

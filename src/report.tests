@@ -1,0 +1,32 @@
+fn report_text(contents: Str) -> Text { Report.of(SavedTable.read(contents)).text }
+
+test printable {
+  "/data"                             => "/data"
+  "/café"                             => "/café"
+  "/my disk"                          => `"/my disk"`
+  "/a\nb\t\\\""                       => `/a\012b\011\134\042`
+  ['/', 0x1b, 0xff, 0xe2, 0x80, 0xae] => `/\033\377\342\200\256`
+}
+
+test "no field can put a control character in the report" (field: List<u8>) {
+  expect printable(field).chars.all(char => not char.is_unsafe_to_print())
+}
+
+test "a culprit that was buried in turn is marked" {
+  expect report_text("a /data/x t o 0 0\nb /data t o 0 0\nc /data t o 0 0\n") == """
+    This report takes line order as mount order.
+
+    Hidden: /data/x (a, t, line 1)
+      covered higher up by /data (b, t, line 2), itself hidden by line 3
+    Hidden: /data (b, t, line 2)
+      covered at the same place by /data (c, t, line 3)
+
+    Verdict: 2 of 3 mounts hidden.
+
+    """
+}
+
+test "there's a note when / is blamed for a mount below it" {
+  expect report_text("proc /proc proc rw 0 0\nsda / ext4 rw 0 0\n").contains("\n\nNote: ")
+  expect not report_text("rootfs / rootfs rw 0 0\nsda / ext4 rw 0 0\n").contains("Note: ")
+}

@@ -68,3 +68,26 @@ test "a missing table is an error" with scenarios {
     expect run_command("").exit_code == 2
   })
 }
+
+test "a path shows the filesystem that it reaches, and those beneath" with scenarios {
+  section = """
+    Path: /data/photos/2026, if it crosses no symbolic link
+      reaches /data (/dev/sdd1, xfs, line 5)
+      and not, beneath it, /data/photos (/dev/sdb1, ext4, line 3)
+      and not, beneath it, / (/dev/sda1, ext4, line 1)
+    """
+  with_tool(() => {
+    expect run_command("after-reboot /data/photos/2026/").stdout.contains("\n\n{section}\n\n")
+    expect run_command("after-reboot /database").stdout.contains("reaches /database (/dev/sdc1,")
+    expect run_command("- /home", input: "a /data t o 0 0\n").stdout.contains("is on no mount")
+    expect run_command("damaged /data").exit_code == 3
+  })
+}
+
+test "a relative path is refused" with scenarios {
+  with_tool(() => {
+    refused = run_command("after-reboot data")
+    expect refused.exit_code == 2 and refused.stdout == ""
+    expect refused.stderr.contains("PATH has to start with /")
+  })
+}

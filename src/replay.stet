@@ -82,3 +82,22 @@ fn earliest_at_or_above(place: Place, positions: Map<List<u8>, Size>) -> Size? {
 
   found
 }
+
+// The mount that someone would reach at `place`, or none if no mount holds it.
+pub fn find_reached(mounts: [Mount], place: Place) -> Size? {
+  claim (result is none) == mounts.all(mount => not mount.place.contains(place))
+  claim if result is some(at) { at < mounts.size and mounts[at].place.contains(place) }
+
+  // It isn't hidden, and no visible mount is closer to the place.
+  claim if result is some(at) { is_culprit(mounts, at, none) }
+  claim if result is some(at) {
+    every other, mount in mounts {
+      if is_culprit(mounts, other, none) and mount.place.contains(place) {
+        mount.place.contains(mounts[at].place)
+      }
+    }
+  }
+
+  // The last one wins even if an earlier one is deeper, since it covered that one.
+  mounts.find_last_where(mount => mount.place.contains(place))
+}

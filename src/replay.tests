@@ -51,3 +51,46 @@ test "the culprits match making the mounts one at a time" (points: List<Names>) 
 
   expect find_culprits(mounts_at(points.map(point => spelled(point)))) == expected
 }
+
+fn reached(paths: Str, path: Str) -> Size? {
+  find_reached(mounts_at(paths.words().map(point => "{point}")), try Place.parse(path))
+}
+
+test reached {
+  "/ /data", "/data"                   => 1
+  "/ /data", "/data/a/b"               => 1
+  "/ /data", "/database"               => 0
+  "/ /data /data/a", "/data/b"         => 1
+  "/ /data/a /data", "/data/a"         => 2
+  "/ /data/a /data /data/a", "/data/a" => 3
+  "/data", "/home"                     => none
+  "", "/"                              => none
+}
+
+// Follows a path a name at a time, as the kernel does, crossing each mount that's attached where it
+// stands. A mount is attached to its parent, which is none for the bare directory tree.
+fn walk(points: [Names], parents: [Size?], path: [Name]) -> Size? {
+  var current: Size? = none
+  for depth in 0..=path.size {
+    for at, parent in parents {
+      if parent == current and points[at] == path[..depth] { current = at }
+    }
+  }
+
+  current
+}
+
+test "what's reached and what's hidden match a walk down the tree of mounts" (
+  points: List<Names>,
+  path: Names,
+) {
+  var parents = List<Size?>()
+  for point in points { parents.push(walk(points, parents, point)) }
+
+  mounts = mounts_at(points.map(point => spelled(point)))
+  place = Place.parse(spelled(path)) else panic("the path isn't absolute")
+  expect find_reached(mounts, place) == walk(points, parents, path)
+  for at, culprit in find_culprits(mounts) {
+    expect (culprit is none) == (walk(points, parents, points[at]) == at)
+  }
+}

@@ -1,4 +1,5 @@
 // Words the results for the operator.
+import ./places { Place }
 import ./replay { Mount }
 import ./saved_table { SavedTable, Warning }
 
@@ -12,7 +13,8 @@ pub data Report { text: Text, verdict: Verdict }
 
 const opening = "This report takes line order as mount order.\n"
 
-pub fn Report.of(saved: SavedTable) -> Report {
+// With a `query`, the report also says what is reached there.
+pub fn Report.of(saved: SavedTable, query: Place? = none) -> Report {
   claim result.text.starts_with(opening)
   claim (result.verdict is :incomplete) == (saved.warnings.size > 0 or saved.mounts.size == 0)
 
@@ -29,6 +31,7 @@ pub fn Report.of(saved: SavedTable) -> Report {
   sections = [
     hidden_section(saved.mounts, culprits),
     root_note(saved.mounts, culprits),
+    if query is some(place) { path_section(saved.mounts, place) } else { "" },
     saved.warnings.map(warning => warning_line(warning)).join(""),
     verdict_line(verdict, hidden_count, saved.mounts.size),
   ]
@@ -66,6 +69,19 @@ fn root_note(mounts: [Mount], culprits: [Size?]) -> Text {
   }
 
   ""
+}
+
+fn path_section(mounts: [Mount], place: Place) -> Text {
+  heading = "Path: {printable(place.path())}, if it crosses no symbolic link\n"
+  at = replay.find_reached(mounts, place) else return "{heading}  is on no mount in this table\n"
+  var text = "{heading}  reaches {described(mounts[at])}\n"
+
+  // Missing files may be on any of these, even on one that's visible elsewhere.
+  for mount in reverse mounts[..at] {
+    if mount.place.contains(place) { text.add("  and not, beneath it, {described(mount)}\n") }
+  }
+
+  text
 }
 
 fn warning_line(warning: Warning) -> Text {

@@ -23,6 +23,14 @@ expect_exit 1 "$PROGRAM" table
 expect_text out 'covered higher up by /data (c, xfs, line 3)'
 expect_text out 'Verdict: 1 of 3 mounts hidden.'
 
+expect_exit 1 "$PROGRAM" table /data/x/file
+expect_text out 'reaches /data (c, xfs, line 3)'
+
+# A path needn't be UTF-8.
+printf 'a /caf\351 ext4 rw 0 0\n' > latin1
+expect_exit 0 "$PROGRAM" latin1 "$(printf '/caf\351/menu')"
+expect_text out 'reaches /caf\351 (a, ext4, line 1)'
+
 # The copy stops in the middle of /database.
 head -c 29 table > cut
 expect_exit 3 "$PROGRAM" - < cut

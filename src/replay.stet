@@ -34,7 +34,9 @@ pub fn find_culprits(mounts: [Mount]) -> List<Size?> {
   // Going backward, we know the next mount at each place, so no mount is compared with all the
   // rest.
   var culprits = List<Size?>.filled(mounts.size, none), next_mount = Map<List<u8>, Size>()
+  var key_sizes = Set<Int>()
   for at, mount in reverse mounts {
+    invariant every key, _ in next_mount { key_sizes.has(key.size) }
     invariant culprits.size == mounts.size
     invariant every done in at..mounts.size { is_culprit(mounts, done, culprits[done]) }
     invariant every key, next in next_mount {
@@ -45,14 +47,22 @@ pub fn find_culprits(mounts: [Mount]) -> List<Size?> {
       next_mount.get(mounts[done].place.key) is some(next) and next <= done
     }
 
-    culprits[at] = earliest_at_or_above(mount.place, next_mount)
+    culprits[at] = earliest_at_or_above(mount.place, next_mount, key_sizes)
     next_mount[mount.place.key] = at
+    key_sizes.add(mount.place.key.size)
   }
 
   culprits
 }
 
-fn earliest_at_or_above(place: Place, positions: Map<List<u8>, Size>) -> Size? {
+// Hashing every ancestor of a very deep place takes quadratic time, so `key_sizes` says which of
+// them are worth looking up.
+fn earliest_at_or_above(
+  place: Place,
+  positions: Map<List<u8>, Size>,
+  key_sizes: Set<Int>,
+) -> Size? {
+  proved require every key, _ in positions { key_sizes.has(key.size) }
   claim if result is some(earliest) {
     any key, position in positions { place.key.starts_with(key) and position == earliest }
   }
@@ -75,7 +85,9 @@ fn earliest_at_or_above(place: Place, positions: Map<List<u8>, Size>) -> Size? {
       }
     }
 
-    if byte == '/' and positions.get(place.key[..end + 1]) is some(position) {
+    if byte == '/'
+        and key_sizes.has(end + 1)
+        and positions.get(place.key[..end + 1]) is some(position) {
       found = min(position, found else position)
     }
   }

@@ -92,7 +92,7 @@ fn warning_line(warning: Warning) -> Text {
 fn verdict_line(verdict: Verdict, hidden_count: Int, mount_count: Int) -> Text {
   claim result.starts_with("Verdict: INCOMPLETE") == (verdict is :incomplete)
 
-  tally = "{hidden_count} of {mount_count.with_noun("mount", "mounts")} hidden"
+  tally = "{hidden_count.with_commas()} of {mount_count.with_noun("mount", "mounts")} hidden"
   match verdict {
     :all_visible | :some_hidden => "Verdict: {tally}.\n"
     :incomplete if mount_count == 0 =>

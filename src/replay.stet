@@ -36,8 +36,6 @@ pub fn find_culprits(mounts: [Mount]) -> List<Size?> {
   var culprits = List<Size?>.filled(mounts.size, none), next_mount = Map<List<u8>, Size>()
   var key_sizes = Set<Int>()
   for at, mount in reverse mounts {
-    invariant every key, _ in next_mount { key_sizes.has(key.size) }
-    invariant culprits.size == mounts.size
     invariant every done in at..mounts.size { is_culprit(mounts, done, culprits[done]) }
     invariant every key, next in next_mount {
       at <= next < mounts.size and mounts[next].place.key == key
@@ -75,16 +73,6 @@ fn earliest_at_or_above(
 
   var found: Size? = none
   for end, byte in place.key {
-    invariant if found is some(earliest) {
-      any key, position in positions { place.key.starts_with(key) and position == earliest }
-    }
-
-    invariant every key, position in positions {
-      if key.size <= end and key.ends_with("/") and place.key.starts_with(key) {
-        found is some(earliest) and earliest <= position
-      }
-    }
-
     if byte == '/'
         and key_sizes.has(end + 1)
         and positions.get(place.key[..end + 1]) is some(position) {

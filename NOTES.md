@@ -12,3 +12,14 @@
 4. If a line may have been cut short or lacks a mount point, I'm told that the verdict is incomplete. No entry is dropped silently.
 5. A mount point that may have been cut short is never blamed for anything.
 6. Every report says that it takes line order as mount order.
+
+## Other rules
+- A line that stops after its type has begun is replayed, with a warning, since its mount point is whole.
+- A line is left out, with a warning, if it stops at its mount point, if that doesn't start with `/`, if it holds a zero byte, or if anything but up to two numbers follows its options.
+- A line that glibc won't return is left out, with a warning. That's an autofs mount with the option `ignore`, or a line of about 2 GiB or more. A shorter line is never cut to fit a buffer.
+- A table whose last line has no line ending, or that has no mounts, gives an incomplete verdict.
+- Blank lines and `#` comments are skipped, but count in line numbers. Lines may end in CR LF.
+- Paths are compared byte for byte, after `.`, `..` and extra slashes are resolved by spelling. Symbolic links and mount propagation aren't known.
+- PATH is taken literally, so a space in it is a space and not `\040`. A relative PATH is refused.
+- Warnings are part of the report, on standard output.
+- The report puts a field that has a space in quotes. It writes control characters, backslashes, quotes and bytes that aren't UTF-8 in octal, as in `\012`.

@@ -1,5 +1,6 @@
 // These tests run the real main, with the real C library, on a simulated machine.
 import server/scenarios { CommandResult, run_command }
+import ./model { Kind, Line, MadeUpTable, Names }
 
 const after_reboot: Str = embed "../samples/after-reboot.mounts"
 const damaged: Str = embed "../samples/damaged.mounts"
@@ -89,5 +90,57 @@ test "a relative path is refused" with scenarios {
     refused = run_command("after-reboot data")
     expect refused.exit_code == 2 and refused.stdout == ""
     expect refused.stderr.contains("PATH has to start with /")
+  })
+}
+
+fn expect_as_modeled(made_up: MadeUpTable, path: Names?) {
+  (stdout, exit_code) = made_up.expected(path)
+  arguments = if path is some(names) { "- {model.spelled(names)}" } else { "-" }
+  expect run_command(arguments, input: made_up.text()) == CommandResult { exit_code, stdout }
+}
+
+test "the whole report and the exit code match a plain model" (made_up: MadeUpTable, path: Names?)
+    with scenarios {
+  with_tool(() => {
+    expect_as_modeled(made_up, path)
+
+    // Most generated tables are damaged, so also try what's sound in each.
+    lines = made_up.lines.filter(line => line.kind.warning == "")
+    expect_as_modeled(MadeUpTable { lines, uses_crlf: made_up.uses_crlf }, path)
+  })
+}
+
+test "a long table with every kind of line matches the model" with scenarios {
+  points: List<Names> = [[:data, :old], [:database], [:data], [], [:data]]
+  lines = points.flat_map(point => Kind.all.map(kind => Line { kind, point }))
+  with_tool(() => expect_as_modeled(MadeUpTable { lines, lacks_last_ending: true }, [:data, :old]))
+}
+
+test "a damaged table still lists what's hidden, by the lines of the file" with scenarios {
+  input = """
+    # saved at boot
+    a /data/x t o 0 0
+
+    b /data t o 0 0 0
+    c /data t o 0 0
+    d /data t
+
+    """
+  stdout = """
+    This report takes line order as mount order.
+
+    Hidden: /data/x (a, t, line 2)
+      covered higher up by /data (c, t, line 5), itself hidden by line 6
+    Hidden: /data (c, t, line 5)
+      covered at the same place by /data (d, t, line 6)
+
+    Warning: line 4 has stray fields, so its mount point may have been split or cut short. It was left out.
+    Warning: line 6 lacks its last fields, so it may have been cut short. It was replayed.
+
+    Verdict: INCOMPLETE. 2 of 3 mounts hidden, going only by what could be read.
+
+    """
+  with_tool(() => {
+    expect run_command("-", input: input) == CommandResult { exit_code: 3, stdout }
   })
 }

@@ -1,3 +1,5 @@
+import ./model { Name, Names, is_at_or_above, spelled }
+
 fn mounts_at(paths: [Text]) -> List<Mount> {
   List.filled_by(paths.size, at => Mount {
     line_number: at + 1,
@@ -28,14 +30,6 @@ test culprits_of {
   "/data/a/b /data/a /data /x" => "1 2 - -"
   "/data/a/b /data /data/a"    => "1 - -"
 }
-
-// One name is a prefix of another, and there are few, so that generated mounts often overlap.
-type Name = data | database | old
-type Names = List<Name> where it.size <= 3
-
-fn spelled(names: [Name]) -> Text { "/" + names.map(name => name.name).join("/") }
-
-fn is_at_or_above(outer: [Name], inner: [Name]) -> Bool { inner.first_items(outer.size) == outer }
 
 test "the culprits match making the mounts one at a time" (points: List<Names>) {
   var expected = List<Size?>()

@@ -1,0 +1,138 @@
+// A plain model of the whole command, written from SPEC.md and NOTES.md. It makes up a table, and
+// works out the report from what it put in each line, so it shares no code with the program.
+
+// One name is a prefix of another, and there are few, so that generated mounts often overlap.
+pub type Name = data | database | old
+pub type Names = List<Name> where it.size <= 3
+
+// Each kind of line, with POINT for its mount point, and what the operator is told about it.
+pub table Kind  | text: Str                             | is_replayed: Bool | warning: Str {
+  whole         | "dev POINT fs rw 0 0"                 | true              | ""
+  untidy        | " \tdev\t/x/.././POINT//  fs rw 1 2 " | true              | ""
+  blank         | " "                                   | false             | ""
+  comment       | "# dev POINT fs rw 0 0"               | false             | ""
+  one_number    | "dev POINT fs rw 0"                   | true              | lacks_fields
+  no_options    | "dev POINT fs"                        | true              | lacks_fields
+  no_type       | "dev POINT"                           | false             | "ends at its mount point, which may have been cut short"
+  no_point      | "dev"                                 | false             | "has no mount point"
+  relative      | "dev .POINT fs rw 0 0"                | false             | "has no mount point that starts with /"
+  three_numbers | "dev POINT fs rw 0 0 0"               | false             | has_strays
+  bare_space    | "dev POINT old fs rw 0"               | false             | has_strays
+  zero_byte     | "dev POINT\0 fs rw 0 0"               | false             | "holds a zero byte, so it may have been cut short"
+  ignored       | "dev POINT autofs ignore 0 0"         | false             | is_ignored
+}
+
+const lacks_fields = "lacks its last fields, so it may have been cut short"
+const has_strays = "has stray fields, so its mount point may have been split or cut short"
+const is_ignored = "is passed over by the C library, as an autofs mount marked \"ignore\" is"
+const lacks_ending = "has no line ending, so the table may have been cut short there"
+
+const root_note = """
+  Note: a mount listed before / may have been moved onto it at boot, as /proc, /sys and /dev
+  often are. It would then still be visible, which line order can't show.
+
+  """
+
+pub data Line { kind: Kind, point: Names }
+pub data MadeUpTable { lines: List<Line>, uses_crlf: Bool = false, lacks_last_ending: Bool = false }
+
+data Mounted { line_number: Int, point: Names, culprit: Size? = none }
+
+pub fn spelled(names: [Name]) -> Text { "/" + names.map(name => name.name).join("/") }
+
+pub fn is_at_or_above(outer: [Name], inner: [Name]) -> Bool {
+  inner.first_items(outer.size) == outer
+}
+
+pub fn MadeUpTable.text(self) -> Text {
+  ending = if @uses_crlf { "\r\n" } else { "\n" }
+  text = @lines.map(line => line.kind.text.replace("POINT", spelled(line.point))).join(ending)
+  if @lines.is_empty() or @lacks_last_ending { text } else { text + ending }
+}
+
+// Makes the mounts one at a time. Each buries those still in sight at its place or below it.
+fn MadeUpTable.mounts(self) -> List<Mounted> {
+  var mounts = List<Mounted>()
+  for at, line in @lines {
+    if not line.kind.is_replayed { continue }
+    position = mounts.size
+    for edit earlier in mounts {
+      if earlier.culprit is none and is_at_or_above(line.point, earlier.point) {
+        earlier.culprit = position
+      }
+    }
+
+    mounts.push(Mounted { line_number: at + 1, point: line.point })
+  }
+
+  mounts
+}
+
+fn MadeUpTable.warnings(self) -> Text {
+  var text = ""
+  for at, line in @lines {
+    outcome = if line.kind.is_replayed { "It was replayed." } else { "It was left out." }
+    if line.kind.warning != "" {
+      text.add("Warning: line {at + 1} {line.kind.warning}. {outcome}\n")
+    }
+
+    if at + 1 == @lines.size and @lacks_last_ending {
+      text.add("Warning: line {at + 1} {lacks_ending}. {outcome}\n")
+    }
+  }
+
+  text
+}
+
+fn Mounted.label(self) -> Text { "{spelled(@point)} (dev, fs, line {@line_number})" }
+
+fn path_answer(mounts: [Mounted], path: [Name]) -> Text {
+  var text = "Path: {spelled(path)}, if it crosses no symbolic link\n"
+  holders = mounts.filter(mount => is_at_or_above(mount.point, path))
+  reached = holders.filter(mount => mount.culprit is none).max_by(mount => mount.point.size)
+    else return "{text}  is on no mount in this table\n"
+  text.add("  reaches {reached.label()}\n")
+  for mount in reverse holders {
+    if mount != reached { text.add("  and not, beneath it, {mount.label()}\n") }
+  }
+
+  text
+}
+
+// Returns what the command should print, and its exit code.
+pub fn MadeUpTable.expected(self, path: Names?) -> (Text, u8) {
+  mounts = @mounts()
+  var hidden = "", note = "", hidden_count = 0
+  for mount in mounts {
+    by = mount.culprit else continue
+    culprit = mounts[by]
+    height = if culprit.point == mount.point { "at the same place" } else { "higher up" }
+    hidden.add("Hidden: {mount.label()}\n  covered {height} by {culprit.label()}")
+    if culprit.culprit is some(next) {
+      hidden.add(", itself hidden by line {mounts[next].line_number}")
+    }
+
+    hidden.add("\n")
+    hidden_count += 1
+    if culprit.point.is_empty() and not mount.point.is_empty() { note = root_note }
+  }
+
+  warnings = @warnings()
+  tally =
+    "{hidden_count} of {mounts.size} {if mounts.size == 1 { "mount" } else { "mounts" }} hidden"
+  (verdict, exit_code) = if mounts.is_empty() {
+    ("INCOMPLETE. No mount could be read from the table", 3)
+  } else if warnings != "" {
+    ("INCOMPLETE. {tally}, going only by what could be read", 3)
+  } else {
+    (tally, if hidden_count > 0 { 1 } else { 0 })
+  }
+
+  answer = if path is some(names) { path_answer(mounts, names) } else { "" }
+  var text = "This report takes line order as mount order.\n"
+  for section in [hidden, note, answer, warnings, "Verdict: {verdict}.\n"] {
+    if section != "" { text.add("\n{section}") }
+  }
+
+  (text, u8(exit_code))
+}

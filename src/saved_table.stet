@@ -54,15 +54,40 @@ fn read_line(line: [u8], line_number: Int, max_line_bytes: Int) -> Reading {
   // No entry is dropped silently.
   claim result.mount is not none or result.flaw is not none or is_blank_or_comment(line)
 
+  // Any other line goes whole to the C library, and what comes back is judged by `check_entry`.
+  claim if line.has(0) {
+    result == Reading { flaw: :zero_byte }
+  } else if is_blank_or_comment(line) {
+    result == Reading {}
+  } else if line.size > max_line_bytes {
+    result == Reading { flaw: :too_long }
+  } else {
+    any Mntent.parse_line(given) returned answer {
+      given == line
+        and result == match answer {
+          some(entry) => check_entry(entry, words_of(line), line_number)
+          none => Reading { flaw: :passed_over }
+        }
+    }
+  }
+
   if line.has(0) { return Reading { flaw: :zero_byte } }
   if is_blank_or_comment(line) { return Reading {} }
   if line.size > max_line_bytes { return Reading { flaw: :too_long } }
 
   entry = Mntent.parse_line(line) else return Reading { flaw: :passed_over }
-  check_entry(entry, line.split_in(blanks).filter(word => not word.is_empty()), line_number)
+  check_entry(entry, words_of(line), line_number)
+}
+
+fn words_of(line: [u8]) -> List<[u8]> {
+  claim result == line.split_where(byte => byte is ' ' | '\t').filter(word => word.size > 0)
+
+  line.split_where(byte => blanks.has(byte)).filter(word => not word.is_empty())
 }
 
 fn is_blank_or_comment(line: [u8]) -> Bool {
+  claim result == (line.first_where(byte => byte is not ' ' | '\t') is none | some('#'))
+
   start = line.skip(0, blanks)
   start == line.size or line[start] == '#'
 }
@@ -75,6 +100,31 @@ fn check_entry(entry: Entry, words: [[u8]], line_number: Int) -> Reading {
   // A mount point is only trusted if another field follows it, which shows that it's whole.
   claim if result.mount is some(mount) {
     entry.filesystem_type.size > 0 and Place.parse(entry.mount_point) == mount.place
+  }
+
+  // A line is replayed exactly when a type follows its absolute mount point, and nothing but up to
+  // two numbers follows its options.
+  claim (result.mount is not none)
+    == (entry.mount_point.starts_with("/")
+      and entry.filesystem_type.size > 0
+      and words.size <= 6
+      and every at in 4..words.size { words[at].to_int() is not none })
+
+  claim if result.mount is some(mount) {
+    mount.line_number == line_number
+      and mount.source == entry.source
+      and mount.filesystem_type == entry.filesystem_type
+  }
+
+  // A warning says what's really wrong.
+  claim match result.flaw {
+    none => true
+    some(:no_mount_point) => entry.mount_point.size == 0
+    some(:relative_mount_point) => entry.mount_point.size > 0 and entry.mount_point[0] != '/'
+    some(:ends_at_mount_point) => entry.mount_point.size > 0 and entry.filesystem_type.size == 0
+    some(:stray_fields) => words.size > 6 or any at in 4..words.size { words[at].to_int() is none }
+    some(:missing_fields) => words.size < 6 or entry.options.size == 0
+    else => false
   }
 
   // A line passes without a warning exactly when it has an absolute mount point and is whole.

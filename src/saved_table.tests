@@ -20,6 +20,9 @@ test summary {
   "a /data ex\n"                            => "1:/data 1:missing_fields"
   "a /data ext4 rw 0\n"                     => "1:/data 1:missing_fields"
   "a /data old ext4 rw 0 0\n"               => "1:stray_fields"
+  "a /data ext4 rw 0 0 0\n"                 => "1:stray_fields"
+  "a /data 1 2 3 4 5 6\n"                   => "1:stray_fields"
+  "a /data ext4 rw 0 x\n"                   => "1:stray_fields"
   "a /data old ext4 rw\n"                   => "1:stray_fields"
   "a /datatmpfs /tmp tmpfs rw 0 0\n"        => "1:stray_fields"
   "a /data\0base c d 0 0\n"                 => "1:zero_byte"

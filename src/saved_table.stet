@@ -30,10 +30,76 @@ const blanks = ascii_set(" \t")  // getmntent_r splits a line at these alone.
 const named_field_count = 4
 const whole_field_count = 6  // Two numbers, for dump and fsck, follow the named fields.
 
+// The mounts that some lines gave, in order.
+spec fn mounts_from(reads: [CallOf<read_line>]) -> [Mount] {
+  reads.filter_map(call => call.result?.mount)
+}
+
+// The warnings that some lines gave, in order.
+spec fn warnings_from(reads: [CallOf<read_line>]) -> [Warning] {
+  last = reads.last() else return []
+  earlier = warnings_from(reads[..reads.size - 1])
+  reading = last.result else return earlier
+  flaw = reading.flaw else return earlier
+  line_number = Size.of(reads.size) else return earlier
+  earlier + [Warning { line_number, flaw, is_replayed: reading.mount is not none }]
+}
+
+// Whether `warnings` are those that the lines gave, and then one for a missing last line ending.
+spec fn are_warnings_of(
+  warnings: [Warning],
+  reads: [CallOf<read_line>],
+  lacks_ending: Bool,
+) -> Bool {
+  if not lacks_ending { return warnings == warnings_from(reads) }
+  final = warnings.last() else return false
+  warnings == warnings_from(reads) + [final]
+    and final.flaw is :no_line_ending
+    and final.line_number == reads.size
+    and final.is_replayed == (reads.last()?.result?.mount is not none)
+}
+
 pub fn SavedTable.read(contents: [u8], max_line_bytes: Int = mntent.max_line_bytes) -> SavedTable {
+  // Each line is read once, in order, under its own number.
+  claim read_line.calls.size == contents.line_list().size
+  claim before read_line(line, number, limit) {
+    number == read_line.calls.size + 1
+      and contents.line_list().get(number - 1) == line
+      and limit == max_line_bytes
+  }
+
+  // Every line's mount and warning is kept, and the only other warning is for a missing last
+  // ending.
+  claim result.mounts == mounts_from(read_line.calls)
+  claim are_warnings_of(
+    result.warnings,
+    read_line.calls,
+    contents.size > 0 and not contents.ends_with("\n"),
+  )
+
+  // So a later mount is one on a later line, and no entry is dropped silently.
+  claim every at in 1..result.mounts.size {
+    result.mounts[at - 1].line_number < result.mounts[at].line_number
+  }
+
+  claim every at, line in contents.line_list() {
+    is_blank_or_comment(line)
+      or result.mounts.any(mount => mount.line_number == at + 1)
+      or result.warnings.any(warning => warning.line_number == at + 1)
+  }
+
   var saved = SavedTable { mounts: [], warnings: [] }
   lines = contents.lines()
   for at, line in lines {
+    invariant read_line.calls.size == at
+    invariant saved.mounts == mounts_from(read_line.calls)
+    invariant every mount in saved.mounts { mount.line_number <= at }
+    invariant are_warnings_of(
+      saved.warnings,
+      read_line.calls,
+      at == lines.size and at > 0 and not contents.ends_with("\n"),
+    )
+
     line_number = at + 1
     Reading { mount, flaw } = read_line(line, line_number, max_line_bytes)
     is_replayed = mount is not none
@@ -53,6 +119,7 @@ pub fn SavedTable.read(contents: [u8], max_line_bytes: Int = mntent.max_line_byt
 fn read_line(line: [u8], line_number: Int, max_line_bytes: Int) -> Reading {
   // No entry is dropped silently.
   claim result.mount is not none or result.flaw is not none or is_blank_or_comment(line)
+  claim if result.mount is some(mount) { mount.line_number == line_number }
 
   // Any other line goes whole to the C library, and what comes back is judged by `check_entry`.
   claim if line.has(0) {

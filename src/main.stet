@@ -2,6 +2,7 @@
 import cli
 import io
 import system
+import ./mntent
 import ./places { Place }
 import ./report { Report }
 import ./saved_table { SavedTable }
@@ -16,11 +17,33 @@ data Options {
 Options is cli.Cli { saved_table as "TABLE", path as "PATH" }
 
 fn parse_query(path: Text?) -> Place? {
+  claim if succeeds { (result is none) == (path is none) }
+  claim if path is some(given) {
+    if Place.parse(system.raw_name_bytes(given)) is some(place) {
+      succeeds and result == place
+    } else {
+      fails
+    }
+  }
+
   Place.parse(system.raw_name_bytes(try path))
     else fail cli.invalid("buried-mounts", "PATH has to start with /")
 }
 
 fn run(table_path: Path?, query: Place?) -> u8 {
+  // What's printed is the report on all that was read, and the exit code is its verdict's.
+  claim before SavedTable.read(contents, limit) {
+    io.Reader.read_all returned contents and limit == mntent.max_line_bytes
+  }
+
+  claim before io.reader_or_stdin(path) { path == table_path }
+  claim if succeeds {
+    any SavedTable.read returned saved {
+      report = Report.of(saved, query)
+      io.printed() == report.text and result == report.verdict.exit_code
+    }
+  }
+
   contents = io.reader_or_stdin(table_path).read_all()
   Report { text, verdict } = Report.of(SavedTable.read(contents), query)
   io.write_stdout(text)
@@ -28,6 +51,10 @@ fn run(table_path: Path?, query: Place?) -> u8 {
 }
 
 fn main() -> u8 {
+  claim before run(_, query) { parse_query returned query }
+  claim every run returned code { result == code }
+  claim if run failed _ { result == 2 }
+
   options = cli.read<Options>("buried-mounts") catch e { return cli.report(e) }
   query = parse_query(options.path) catch e { return cli.report(e) }
   run(options.saved_table.path(), query) catch e { io.report(2, "buried-mounts: {e}") }

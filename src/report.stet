@@ -9,6 +9,11 @@ pub table Verdict | exit_code: u8 {
   incomplete      | 3
 }
 
+// Scripts rely on these numbers.
+claim Verdict.all_visible.exit_code == 0
+  and Verdict.some_hidden.exit_code == 1
+  and Verdict.incomplete.exit_code == 3
+
 pub data Report { text: Text, verdict: Verdict }
 
 const opening = "This report takes line order as mount order.\n"
@@ -17,6 +22,10 @@ const opening = "This report takes line order as mount order.\n"
 pub fn Report.of(saved: SavedTable, query: Place? = none) -> Report {
   claim result.text.starts_with(opening)
   claim (result.verdict is :incomplete) == (saved.warnings.size > 0 or saved.mounts.size == 0)
+  claim if result.verdict is not :incomplete {
+    (result.verdict is :all_visible)
+      == every at in 0..saved.mounts.size { replay.is_culprit(saved.mounts, at, none) }
+  }
 
   culprits = replay.find_culprits(saved.mounts)
   hidden_count = culprits.count(culprit => culprit is not none)

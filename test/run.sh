@@ -39,5 +39,9 @@ expect_text out 'Verdict: INCOMPLETE. 0 of 1 mount hidden'
 expect_exit 2 "$PROGRAM" missing
 expect_text err 'no such file or folder'
 
+# A report that was lost mustn't pass for a verdict.
+expect_exit 2 sh -c '"$PROGRAM" latin1 > /dev/full'
+expect_text err 'buried-mounts: '
+
 expect_exit 0 "$PROGRAM" --help
 expect_text out usage

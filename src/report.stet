@@ -1,4 +1,6 @@
 // Words the results for the operator.
+part report_layout
+
 import ./places { Place }
 import ./replay { Mount }
 import ./saved_table { SavedTable, Warning }
@@ -18,6 +20,12 @@ pub data Report { text: Text, verdict: Verdict }
 
 const opening = "This report takes line order as mount order.\n"
 
+const moved_at_boot = """
+  Note: a mount listed before / may have been moved onto it at boot, as /proc, /sys and /dev
+  often are. It would then still be visible, which line order can't show.
+
+  """
+
 // With a `query`, the report also says what is reached there.
 pub fn Report.of(saved: SavedTable, query: Place? = none) -> Report {
   claim result.text.starts_with(opening)
@@ -26,6 +34,9 @@ pub fn Report.of(saved: SavedTable, query: Place? = none) -> Report {
     (result.verdict is :all_visible)
       == every at in 0..saved.mounts.size { replay.is_culprit(saved.mounts, at, none) }
   }
+
+  // It lists every hidden mount and every warning, whatever the verdict, and nothing else.
+  claim result.text == layout(saved, replay.find_culprits(saved.mounts), query, result.verdict)
 
   culprits = replay.find_culprits(saved.mounts)
   hidden_count = culprits.count(culprit => culprit is not none)
@@ -37,20 +48,31 @@ pub fn Report.of(saved: SavedTable, query: Place? = none) -> Report {
     :all_visible
   }
 
-  sections = [
-    hidden_section(saved.mounts, culprits),
-    root_note(saved.mounts, culprits),
-    if query is some(place) { path_section(saved.mounts, place) } else { "" },
-    saved.warnings.map(warning => warning_line(warning)).join(""),
-    verdict_line(verdict, hidden_count, saved.mounts.size),
-  ]
-  body = sections.filter(section => not section.is_empty()).join("\n")
-  Report { text: "{opening}\n{body}", verdict }
+  var text: Text = opening
+  add_section(edit text, hidden_section(saved.mounts, culprits))
+  add_section(edit text, root_note(saved.mounts, culprits))
+  if query is some(place) { add_section(edit text, path_section(saved.mounts, place)) }
+  add_section(edit text, warning_section(saved.warnings))
+  add_section(edit text, verdict_line(verdict, hidden_count, saved.mounts.size))
+  Report { text, verdict }
+}
+
+fn add_section(edit text: Text, section: Str) {
+  claim text == old text + spaced(section)
+
+  if not section.is_empty() {
+    text.add("\n")
+    text.add(section)
+  }
 }
 
 fn hidden_section(mounts: [Mount], culprits: [Size?]) -> Text {
+  claim result == hidden_entries(mounts, culprits, mounts.size)
+
   var text = ""
   for at, mount in mounts {
+    invariant text == hidden_entries(mounts, culprits, at)
+
     by = culprits[at] else continue
     culprit = mounts[by]
     position = if culprit.place.key == mount.place.key { "at the same place" } else { "higher up" }
@@ -67,13 +89,11 @@ fn hidden_section(mounts: [Mount], culprits: [Size?]) -> Text {
 
 // This is where line order most often differs from mount order in a real table.
 fn root_note(mounts: [Mount], culprits: [Size?]) -> Text {
+  claim result == if blames_root(mounts, culprits) { moved_at_boot } else { "" }
+
   for at, mount in mounts {
     if culprits[at] is some(by) and mounts[by].place.is_root() and not mount.place.is_root() {
-      return """
-        Note: a mount listed before / may have been moved onto it at boot, as /proc, /sys and /dev
-        often are. It would then still be visible, which line order can't show.
-
-        """
+      return moved_at_boot
     }
   }
 
@@ -81,25 +101,38 @@ fn root_note(mounts: [Mount], culprits: [Size?]) -> Text {
 }
 
 fn path_section(mounts: [Mount], place: Place) -> Text {
+  claim result == path_answer(mounts, place)
+
   heading = "Path: {printable(place.path())}, if it crosses no symbolic link\n"
   at = replay.find_reached(mounts, place) else return "{heading}  is on no mount in this table\n"
   var text = "{heading}  reaches {described(mounts[at])}\n"
 
   // Missing files may be on any of these, even on one that's visible elsewhere.
-  for mount in reverse mounts[..at] {
+  spec first_lines = text
+  for earlier, mount in reverse mounts[..at] {
+    invariant text == first_lines + beneath(mounts[earlier..at], place)
+
     if mount.place.contains(place) { text.add("  and not, beneath it, {described(mount)}\n") }
   }
 
   text
 }
 
-fn warning_line(warning: Warning) -> Text {
-  outcome = if warning.is_replayed { "It was replayed." } else { "It was left out." }
-  "Warning: line {warning.line_number} {warning.flaw.message}. {outcome}\n"
+fn warning_section(warnings: [Warning]) -> Text {
+  claim result == warnings.flat_map(warning => warning_entry(warning))
+
+  var text = ""
+  for warning in warnings {
+    outcome = if warning.is_replayed { "It was replayed." } else { "It was left out." }
+    text.add("Warning: line {warning.line_number} {warning.flaw.message}. {outcome}\n")
+  }
+
+  text
 }
 
 fn verdict_line(verdict: Verdict, hidden_count: Int, mount_count: Int) -> Text {
   claim result.starts_with("Verdict: INCOMPLETE") == (verdict is :incomplete)
+  claim result == verdict_entry(verdict, hidden_count, mount_count)
 
   tally = "{hidden_count.with_commas()} of {mount_count.with_noun("mount", "mounts")} hidden"
   match verdict {
@@ -111,6 +144,8 @@ fn verdict_line(verdict: Verdict, hidden_count: Int, mount_count: Int) -> Text {
 }
 
 fn described(mount: Mount) -> Text {
+  claim result == label(mount)
+
   details =
     "{printable(mount.source)}, {printable(mount.filesystem_type)}, line {mount.line_number}"
   "{printable(mount.place.path())} ({details})"
@@ -119,8 +154,12 @@ fn described(mount: Mount) -> Text {
 // Anyone who can mount chooses these bytes, so they mustn't forge a line or drive the terminal.
 // Escapes are in octal, as they are in the table.
 fn printable(field: [u8]) -> Text {
+  claim result == shown(field)
+
   var text = "", at = 0
   while at < field.size {
+    invariant text + escaped(field, at) == escaped(field, 0)
+
     if field.decode_char(at) is some((char, size))
         and not char.is_unsafe_to_print()
         and char is not '\\' | '"' {

@@ -1,0 +1,112 @@
+// What a report has to say, for the claims in report.stet. None of this runs.
+part of report
+
+// The whole report. A blank line comes before each section that has anything to say.
+spec fn layout(saved: SavedTable, culprits: [Size?], query: Place?, verdict: Verdict) -> [u8] {
+  mounts = saved.mounts
+  "This report takes line order as mount order.\n"
+    + spaced(hidden_entries(mounts, culprits, mounts.size))
+    + spaced(if blames_root(mounts, culprits) { moved_at_boot } else { "" })
+    + spaced(if query is some(place) { path_answer(mounts, place) } else { "" })
+    + spaced(saved.warnings.flat_map(warning => warning_entry(warning)))
+    + spaced(verdict_entry(verdict, culprits.count(culprit => culprit is not none), mounts.size))
+}
+
+spec fn spaced(section: [u8]) -> [u8] {
+  if section.size == 0 { "" } else { "\n" + section }
+}
+
+spec fn culprit_mount(mounts: [Mount], culprits: [Size?], at: Int) -> Mount? {
+  mounts.get(try try culprits.get(at))
+}
+
+// The entries for the first `count` mounts.
+spec fn hidden_entries(mounts: [Mount], culprits: [Size?], count: Int) -> [u8] {
+  range_list(0, count).flat_map(at => hidden_entry(mounts, culprits, at))
+}
+
+// A visible mount has no entry.
+spec fn hidden_entry(mounts: [Mount], culprits: [Size?], at: Int) -> [u8] {
+  mount = mounts.get(at) else return ""
+  some(some(by)) = culprits.get(at) else return ""
+  culprit = mounts.get(by) else return ""
+  "Hidden: "
+    + label(mount)
+    + "\n  covered "
+    + (if culprit.place == mount.place { "at the same place" } else { "higher up" })
+    + " by "
+    + label(culprit)
+    + (if culprit_mount(mounts, culprits, by) is some(next) {
+      ", itself hidden by line {next.line_number}"
+    } else {
+      ""
+    })
+    + "\n"
+}
+
+spec fn blames_root(mounts: [Mount], culprits: [Size?]) -> Bool {
+  any at, mount in mounts {
+    culprit_mount(mounts, culprits, at) is some(culprit)
+      and culprit.place.key == "/"
+      and mount.place.key != "/"
+  }
+}
+
+spec fn path_answer(mounts: [Mount], place: Place) -> [u8] {
+  heading = "Path: " + shown(place.path()) + ", if it crosses no symbolic link\n"
+  at = replay.find_reached(mounts, place) else return heading + "  is on no mount in this table\n"
+  heading + "  reaches " + label(mounts[at]) + "\n" + beneath(mounts[..at], place)
+}
+
+// The mounts that hold `place`, latest first.
+spec fn beneath(mounts: [Mount], place: Place) -> [u8] {
+  first = mounts.first() else return ""
+  beneath(mounts[1..], place)
+    + if first.place.contains(place) { "  and not, beneath it, " + label(first) + "\n" } else { "" }
+}
+
+spec fn warning_entry(warning: Warning) -> [u8] {
+  "Warning: line {warning.line_number} {warning.flaw.message}. "
+    + if warning.is_replayed { "It was replayed.\n" } else { "It was left out.\n" }
+}
+
+spec fn verdict_entry(verdict: Verdict, hidden_count: Int, mount_count: Int) -> [u8] {
+  tally = decimal_with_commas(hidden_count)
+    + " of "
+    + decimal_with_commas(mount_count)
+    + if mount_count == 1 { " mount hidden" } else { " mounts hidden" }
+  if verdict is not :incomplete { return "Verdict: " + tally + ".\n" }
+  if mount_count == 0 {
+    return "Verdict: INCOMPLETE. No mount could be read from the table.\n"
+  }
+
+  "Verdict: INCOMPLETE. " + tally + ", going only by what could be read.\n"
+}
+
+// A field as it's shown: each byte that's unsafe to print is in octal, and one with a space is
+// quoted.
+spec fn shown(field: [u8]) -> [u8] {
+  if field.has(' ') { "\"" + escaped(field, 0) + "\"" } else { escaped(field, 0) }
+}
+
+spec fn escaped(field: [u8], at: Int) -> [u8] {
+  decreases field.size - at
+
+  if not 0 <= at < field.size { return "" }
+  if field.decode_char(at) is some((char, size))
+      and not char.is_unsafe_to_print()
+      and char is not '\\' | '"' {
+    "{char}" + escaped(field, at + size)
+  } else {
+    "\\" + Int(field[at]).to_radix(8, 3) + escaped(field, at + 1)
+  }
+}
+
+spec fn label(mount: Mount) -> [u8] {
+  shown(mount.place.path())
+    + " ("
+    + shown(mount.source)
+    + ", "
+    + shown(mount.filesystem_type)
+    + ", line {mount.line_number})"
+}

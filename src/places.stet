@@ -54,6 +54,8 @@ pub fn Place.is_root(self) -> Bool { @key.size == 1 }
 
 // The usual spelling, in which only the root ends with a slash.
 pub fn Place.path(self) -> [u8] {
+  claim if @key == "/" { result == "/" } else { result + "/" == @key }
+
   if @is_root() { @key } else { @key[..@key.size - 1] }
 }
 

@@ -1,5 +1,5 @@
 // Words the results for the operator.
-part report_layout
+part report_layout, proofs/report
 
 import ./places { Place }
 import ./replay { Mount }
@@ -55,6 +55,43 @@ pub fn Report.of(saved: SavedTable, query: Place? = none) -> Report {
   add_section(edit text, warning_section(saved.warnings))
   add_section(edit text, verdict_line(verdict, hidden_count, saved.mounts.size))
   Report { text, verdict }
+}
+
+// Whatever the layout, the operator hears of each mount that a later one covers.
+pub proof fn no_buried_mount_goes_unreported(
+  saved: SavedTable,
+  query: Place?,
+  at: Size,
+  later: Size,
+) {
+  require at < later < saved.mounts.size, saved.mounts[later].place.contains(saved.mounts[at].place)
+  claim Report.of(saved, query).verdict.exit_code != 0
+  claim Report.of(saved, query).text.bytes.contains("Hidden: " + label(saved.mounts[at]))
+
+  culprits = replay.find_culprits(saved.mounts)
+  entry = "Hidden: " + label(saved.mounts[at])
+  prove replay.is_culprit(saved.mounts, at, culprits[at])
+    and not replay.is_culprit(saved.mounts, at, none)
+  hidden_entry_is_listed(saved.mounts, culprits, saved.mounts.size, at, entry)
+  sections_are_in_layout(saved, culprits, query, Report.of(saved, query).verdict, entry)
+}
+
+// And of each line that has a flaw, and that the verdict is incomplete for it.
+pub proof fn no_flaw_goes_unreported(saved: SavedTable, query: Place?, at: Size) {
+  require at < saved.warnings.size
+  claim Report.of(saved, query).text.bytes
+    .contains("Warning: line {saved.warnings[at].line_number} ")
+  claim Report.of(saved, query).text.contains("Verdict: INCOMPLETE")
+
+  culprits = replay.find_culprits(saved.mounts)
+  entry = "Warning: line {saved.warnings[at].line_number} "
+  warning_entry_is_listed(saved.warnings, at, entry)
+  sections_are_in_layout(saved, culprits, query, :incomplete, entry)
+  start_is_found(
+    verdict_entry(:incomplete, culprits.count(culprit => culprit is not none), saved.mounts.size),
+    "Verdict: INCOMPLETE",
+  )
+  sections_are_in_layout(saved, culprits, query, :incomplete, "Verdict: INCOMPLETE")
 }
 
 fn add_section(edit text: Text, section: Str) {

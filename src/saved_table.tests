@@ -51,6 +51,13 @@ test "wherever a line is cut, there's a warning and no false mount point" {
   expect saved.mounts.all(mount => mount.place.is_root() or mount.place.path() == "/database old")
 }
 
+test "a line that's cut after its source and runs into the next is left out" {
+  cut = whole_line[..each("/dev/sdb1 ".size..=whole_line.size)]
+  saved = SavedTable.read(cut + each("/dev/sdc1 /data xfs rw 0 0\n", "tmpfs /tmp tmpfs rw 0 0\n"))
+  expect saved.mounts.is_empty()
+  expect saved.warnings.map(warning => (warning.line_number, warning.is_replayed)) == [(1, false)]
+}
+
 test "any bytes can be read, and each line is accounted for" (lines: List<List<u8>>) {
   contents = lines.join("\n")
   saved = SavedTable.read(contents)

@@ -28,3 +28,17 @@ awk 'BEGIN {
   for (i = 0; i < 100; i++) print "tmpfs /b" i " tmpfs rw 0 0"
 }' > deep
 expect_verdict deep '1 of 102'
+
+# Every other line is cut short. No warning and no hidden mount may be left off the report.
+awk 'BEGIN {
+  for (i = 0; i < 100000; i++) print "tmpfs /srv/" i " tmpfs rw 0 0\ntmpfs /srv"
+  print "/dev/sdb1 /srv xfs rw 0 0"
+}' > damaged
+code=0
+timeout 30 "$PROGRAM" damaged > out || code=$?
+warnings=$(grep -c '^Warning: line [0-9]*[02468] ends at its mount point' out || true)
+blamed=$(grep -c '^  covered higher up by /srv (/dev/sdb1, xfs, line 200001)$' out || true)
+if [ "$code $warnings $blamed" != '3 100000 100000' ]; then
+  echo "damaged: exit code $code, $warnings warnings and $blamed mounts blamed on the last line"
+  exit 1
+fi

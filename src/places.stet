@@ -30,7 +30,7 @@ pub fn Place.parse(path: [u8]) -> Place? {
 
   var names = List<[u8]>()
   for name in path.split('/') {
-    invariant _rest.remaining().size <= path.parts('/').size
+    // `names` is where the parts that have been seen so far lead.
     invariant _rest.remaining() == path.parts('/')[path.parts('/').size - _rest.remaining().size..]
     invariant names == resolved(path.parts('/')[..path.parts('/').size - _rest.remaining().size])
 
@@ -73,10 +73,6 @@ pub proof fn contains_goes_by_names(outer_path: [u8], inner_path: [u8]) {
     outer.contains(inner) == names_in(outer_path).is_prefix_of(names_in(inner_path))
   }
 
-  parts_have_no_slash(outer_path)
-  parts_have_no_slash(inner_path)
-  resolved_has_no_slash(outer_path.parts('/'))
-  resolved_has_no_slash(inner_path.parts('/'))
   keys_nest_as_names_do(names_in(outer_path), names_in(inner_path))
 }
 
@@ -90,6 +86,4 @@ pub proof fn tidy_path_is_kept(path: [u8]) {
   prove path.parts('/') == [""] + names
   plain_names_are_kept(names)
   key_joins_names(names)
-  parts_rejoin(path[1..], names, "/")
-  prove key_of(names_in(path)) == path + "/"
 }

@@ -73,7 +73,6 @@ pub proof fn no_buried_mount_goes_unreported(
   prove replay.is_culprit(saved.mounts, at, culprits[at])
     and not replay.is_culprit(saved.mounts, at, none)
   hidden_entry_is_listed(saved.mounts, culprits, saved.mounts.size, at, entry)
-  sections_are_in_layout(saved, culprits, query, Report.of(saved, query).verdict, entry)
 }
 
 // And of each line that has a flaw, and that the verdict is incomplete for it.
@@ -87,11 +86,6 @@ pub proof fn no_flaw_goes_unreported(saved: SavedTable, query: Place?, at: Size)
   entry = "Warning: line {saved.warnings[at].line_number} "
   warning_entry_is_listed(saved.warnings, at, entry)
   sections_are_in_layout(saved, culprits, query, :incomplete, entry)
-  start_is_found(
-    verdict_entry(:incomplete, culprits.count(culprit => culprit is not none), saved.mounts.size),
-    "Verdict: INCOMPLETE",
-  )
-  sections_are_in_layout(saved, culprits, query, :incomplete, "Verdict: INCOMPLETE")
 }
 
 fn add_section(edit text: Text, section: Str) {

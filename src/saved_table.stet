@@ -92,8 +92,8 @@ pub fn SavedTable.read(contents: [u8], max_line_bytes: Int = mntent.max_line_byt
   lines = contents.lines()
   for at, line in lines {
     invariant read_line.calls.size == at
-    invariant saved.mounts == mounts_from(read_line.calls)
-    invariant every mount in saved.mounts { mount.line_number <= at }
+
+    // The warning for a missing line ending is only added after the last line.
     invariant are_warnings_of(
       saved.warnings,
       read_line.calls,

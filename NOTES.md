@@ -4,6 +4,7 @@
 - **Who is the culprit when several later mounts cover one?** The first of them, since the mount went out of sight then. If the culprit was buried in turn, the report says so.
 - **Does a later mount on `/` hide everything before it?** Yes, since line order is taken as mount order. But real tables often list `/proc`, `/sys` and `/dev` before `/`, because they were moved there at boot. The report adds a note whenever it blames `/` for a mount below it.
 - **Is a line without its two closing numbers cut short?** It may be, so it gets a warning. fstab may leave them out, but a machine's mount table never does.
+- **Can a line of three or four words be trusted for its mount point?** It's replayed, with a warning, as a line that was cut after its type began. But `a /data old ext4` could also be a cut line whose mount point had a bare space, or two cut lines that ran together. Then /data could be blamed, against rule 5, though the verdict would say that it's incomplete. Leaving such lines out would lose the true mounts among them.
 
 ## Rules that must always hold
 1. A mount is called hidden exactly when a later line mounts something at the same place or higher up, and the first such line is named as the culprit.

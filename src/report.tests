@@ -30,3 +30,15 @@ test "there's a note when / is blamed for a mount below it" {
   expect report_text("proc /proc proc rw 0 0\nsda / ext4 rw 0 0\n").contains("\n\nNote: ")
   expect not report_text("rootfs / rootfs rw 0 0\nsda / ext4 rw 0 0\n").contains("Note: ")
 }
+
+test "/database isn't taken for /data when its cut line runs into another" {
+  // "/dev/sdc1 /database xfs rw 0 0" stops after "/", and "data /tank zfs rw 0 0" after "zfs".
+  expect report_text("a /data/photos t o 0 0\n" + "/dev/sdc1 /" + "data /tank zfs\n") == """
+    This report takes line order as mount order.
+
+    Warning: line 2 has stray fields, so its mount point may have been split or cut short. It was left out.
+
+    Verdict: INCOMPLETE. 0 of 1 mount hidden, going only by what could be read.
+
+    """
+}

@@ -58,6 +58,17 @@ test "a line that's cut after its source and runs into the next is left out" {
   expect saved.warnings.map(warning => (warning.line_number, warning.is_replayed)) == [(1, false)]
 }
 
+test "wherever two lines are cut and run together, no mount point is made up" {
+  next_line = each("/dev/sdc1", "tmpfs", "nas:/", "7", "") + " /tank xfs rw 0 0"
+  for first_end in 0..=whole_line.size {
+    for next_end in 0..=next_line.size {
+      for mount in SavedTable.read("{whole_line[..first_end]}{next_line[..next_end]}\n").mounts {
+        expect mount.place.path().utf8_lossy() is "/database old" | "/tank"
+      }
+    }
+  }
+}
+
 test "any bytes can be read, and each line is accounted for" (lines: List<List<u8>>) {
   contents = lines.join("\n")
   saved = SavedTable.read(contents)

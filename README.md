@@ -43,7 +43,7 @@ Reading the table:
 - Each line that isn't blank or a comment gives a mount or a warning. It goes whole to C, unless it holds a zero byte or is too long. If so, or if C passes over it, it's left out with a warning.
 
 Of the fields that C returns for a line:
-- The line is replayed exactly when its mount point is absolute, a type follows it, and nothing but up to two numbers follows its options. So a mount point at which the line stops is never blamed.
+- The line is replayed exactly when its mount point is absolute, a type that doesn't start with `/` follows it, and nothing but up to two numbers follows its options. So a mount point at which the line stops is never blamed.
 - It passes without a warning exactly when it's replayed, has options, and ends in both numbers. A warning names a flaw that the line has.
 - Its mount has that source, mount point and type, and the line's number.
 

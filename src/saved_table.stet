@@ -170,10 +170,11 @@ fn check_entry(entry: Entry, words: [[u8]], line_number: Int) -> Reading {
   }
 
   // A line is replayed exactly when a type follows its absolute mount point, and nothing but up to
-  // two numbers follows its options.
+  // two numbers follows its options. No type starts with a slash.
   claim (result.mount is not none)
     == (entry.mount_point.starts_with("/")
       and entry.filesystem_type.size > 0
+      and entry.filesystem_type[0] != '/'
       and words.size <= 6
       and every at in 4..words.size { words[at].to_int() is not none })
 
@@ -189,7 +190,9 @@ fn check_entry(entry: Entry, words: [[u8]], line_number: Int) -> Reading {
     some(:no_mount_point) => entry.mount_point.size == 0
     some(:relative_mount_point) => entry.mount_point.size > 0 and entry.mount_point[0] != '/'
     some(:ends_at_mount_point) => entry.mount_point.size > 0 and entry.filesystem_type.size == 0
-    some(:stray_fields) => words.size > 6 or any at in 4..words.size { words[at].to_int() is none }
+    some(:stray_fields) => entry.filesystem_type.starts_with("/")
+      or words.size > 6
+      or any at in 4..words.size { words[at].to_int() is none }
     some(:missing_fields) => words.size < 6 or entry.options.size == 0
     else => false
   }
@@ -198,6 +201,7 @@ fn check_entry(entry: Entry, words: [[u8]], line_number: Int) -> Reading {
   claim (result.flaw is none)
     == (entry.mount_point.starts_with("/")
       and entry.filesystem_type.size > 0
+      and entry.filesystem_type[0] != '/'
       and entry.options.size > 0
       and words.size == 6
       and words[4..].all(word => word.to_int() is not none))
@@ -208,7 +212,11 @@ fn check_entry(entry: Entry, words: [[u8]], line_number: Int) -> Reading {
   // What reads as /data here may have been /database.
   if entry.filesystem_type.size == 0 { return Reading { flaw: :ends_at_mount_point } }
 
-  // So it may here, if a cut line ran into the next one. Or it was "/data old", with a bare space.
+  // So it may here: if a line is cut there and runs into the next, that one's mount point lands in
+  // the place of the type.
+  if entry.filesystem_type.starts_with("/") { return Reading { flaw: :stray_fields } }
+
+  // Or it was "/data old", with a bare space.
   numbers = words[min(named_field_count, words.size)..]
   if words.size > whole_field_count or not numbers.all(word => word.to_int() is not none) {
     return Reading { flaw: :stray_fields }

@@ -42,3 +42,14 @@ test "/database isn't taken for /data when its cut line runs into another" {
 
     """
 }
+
+test "a mount whose source starts with # doesn't pass for a comment" {
+  expect report_text("a /data/photos t o 0 0\n#scratch /data tmpfs rw 0 0\n") == """
+    This report takes line order as mount order.
+
+    Warning: line 2 reads as a comment, but may be a mount whose source starts with #. It was left out.
+
+    Verdict: INCOMPLETE. 0 of 1 mount hidden, going only by what could be read.
+
+    """
+}

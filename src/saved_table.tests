@@ -69,6 +69,15 @@ test "wherever two lines are cut and run together, no mount point is made up" {
   }
 }
 
+test "whatever a mount's source, it's replayed or the verdict is incomplete" {
+  // The kernel writes a blank or a line ending in octal, and any other first byte may be bare.
+  first = [u8(each(1..256))].filter(byte => byte is not ' ' | '\t' | '\n')
+  source = concat([first, each("", "name", "/dev/sdb1")])
+  saved = SavedTable.read(concat(["root / ext4 rw 0 0\n", source, " /data tmpfs rw 0 0\n"]))
+  is_replayed = saved.mounts.any(mount => mount.source == source and mount.place.path() == "/data")
+  expect is_replayed == saved.is_complete()
+}
+
 test "any bytes can be read, and each line is accounted for" (lines: List<List<u8>>) {
   contents = lines.join("\n")
   saved = SavedTable.read(contents)

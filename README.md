@@ -62,6 +62,7 @@ Of the report:
 
 ## What's only tested
 - **The C code and glibc's parsing.** The proofs allow any fields that fit in the line, so only tests show that they're the line's own, with escapes such as `\040` decoded.
+- **Telling a comment from a mount whose source starts with `#`,** which gets a warning.
 - **The command line:** that TABLE and PATH are taken from it, and that a wrong one exits with 2.
 - **Some wording:** the sentence for each flaw, and the note on `/`. When they appear is proved.
 - **That no field can put a control character in the report.** Which bytes are written in octal is proved, but not the digits.

@@ -5,6 +5,7 @@ import ./replay { Mount }
 
 pub table Flaw         | message: Str {
   zero_byte            | "holds a zero byte, so it may have been cut short"
+  may_be_entry         | "reads as a comment, but may be a mount whose source starts with #"
   too_long             | "is longer than the C library can read"
   passed_over          | "is passed over by the C library, as an autofs mount marked \"ignore\" is"
   no_mount_point       | "has no mount point"
@@ -23,7 +24,7 @@ pub data SavedTable { mounts: List<Mount>, warnings: List<Warning> }
 // A machine always has a mount, so a table with none is a failed copy.
 pub fn SavedTable.is_complete(self) -> Bool { @warnings.is_empty() and not @mounts.is_empty() }
 
-// What one line gave. A blank line or a comment gives neither.
+// What one line gave. A blank line or a plain comment gives neither.
 data Reading { mount: Mount? = none, flaw: Flaw? = none }
 
 const blanks = ascii_set(" \t")  // getmntent_r splits a line at these alone.
@@ -125,7 +126,7 @@ fn read_line(line: [u8], line_number: Int, max_line_bytes: Int) -> Reading {
   claim if line.has(0) {
     result == Reading { flaw: :zero_byte }
   } else if is_blank_or_comment(line) {
-    result == Reading {}
+    result == Reading { flaw: if is_shaped_like_entry(line) { :may_be_entry } else { none } }
   } else if line.size > max_line_bytes {
     result == Reading { flaw: :too_long }
   } else {
@@ -139,7 +140,10 @@ fn read_line(line: [u8], line_number: Int, max_line_bytes: Int) -> Reading {
   }
 
   if line.has(0) { return Reading { flaw: :zero_byte } }
-  if is_blank_or_comment(line) { return Reading {} }
+  if is_blank_or_comment(line) {
+    return if is_shaped_like_entry(line) { Reading { flaw: :may_be_entry } } else { Reading {} }
+  }
+
   if line.size > max_line_bytes { return Reading { flaw: :too_long } }
 
   entry = Mntent.parse_line(line) else return Reading { flaw: :passed_over }
@@ -157,6 +161,13 @@ fn is_blank_or_comment(line: [u8]) -> Bool {
 
   start = line.skip(0, blanks)
   start == line.size or line[start] == '#'
+}
+
+// Whoever mounts a filesystem may start its source with #, and older kernels write that as it is.
+// Only its shape tells such a line from a comment.
+fn is_shaped_like_entry(line: [u8]) -> Bool {
+  [_, mount_point, _, _, dump, fsck] = words_of(line) else return false
+  mount_point.starts_with("/") and dump.to_int() is not none and fsck.to_int() is not none
 }
 
 // getmntent_r accepts any line. It returns an empty text for a missing field, and says nothing of

@@ -29,6 +29,11 @@ test summary {
   "# note\0\0a /b c d 0 0\n"                => "1:zero_byte"
   "a /b c d 0 0"                            => "1:/b 1:no_line_ending"
   "a /b c d 0 0\n# no"                      => "1:/b 2:no_line_ending"
+  "# /data tmpfs rw 0 0\n"                  => "1:may_be_entry"
+  "# a /data tmpfs rw 0 0\n"                => ""
+  "# /proc/mounts as saved at boot\n"       => ""
+  "# saved on January 6 2027\n"             => ""
+  "a /data fuse./bin/x rw 0 0\n"            => "1:/data"
   "auto.net /net autofs rw,ignore 0 0\n"    => "1:passed_over"
 }
 

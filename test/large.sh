@@ -42,3 +42,15 @@ if [ "$code $warnings $blamed" != '3 100000 100000' ]; then
   echo "damaged: exit code $code, $warnings warnings and $blamed mounts blamed on the last line"
   exit 1
 fi
+
+# One mount with a source of 20,000 bytes hides 5,000. The report mustn't repeat that for each.
+awk 'BEGIN {
+  for (i = 0; i < 5000; i++) print "tmpfs /srv/" i " tmpfs rw 0 0"
+  for (i = 0; i < 20000; i++) printf "s"
+  print " /srv tmpfs rw 0 0"
+}' > wide
+expect_verdict wide '5,000 of 5,001'
+if [ "$(wc -c < out)" -gt 1000000 ]; then
+  echo "wide: a table of $(wc -c < wide) bytes gave a report of $(wc -c < out)"
+  exit 1
+fi

@@ -1,3 +1,5 @@
+import ./model { Names, spelled }
+
 fn report_text(contents: Str) -> Text { Report.of(SavedTable.read(contents)).text }
 
 test printable {
@@ -52,4 +54,18 @@ test "a mount whose source starts with # doesn't pass for a comment" {
     Verdict: INCOMPLETE. 0 of 1 mount hidden, going only by what could be read.
 
     """
+}
+
+test "a long field isn't repeated for each of the other mounts" (
+  points: List<Names>,
+  point: Names,
+) {
+  others = points.map(other => "a {spelled(other)} t o 0 0\n").join("").repeat(3)
+  var fields: List<Text> = ["b", spelled(point), "t", "o"]
+  usual_size = report_text("{others}{fields.join(" ")} 0 0\n{others}").size
+
+  padding = "x".repeat(100_000)
+  fields[each(0..4)].add(padding)
+  expect report_text("{others}{fields.join(" ")} 0 0\n{others}").size
+    < usual_size + 2 * padding.size
 }

@@ -24,4 +24,5 @@
 - Paths are compared byte for byte, after `.`, `..` and extra slashes are resolved by spelling. Symbolic links and mount propagation aren't known.
 - PATH is taken literally, so a space in it is a space and not `\040`. A relative PATH is refused.
 - Warnings are part of the report, on standard output.
+- A culprit whose source and type come to more than 256 bytes is named by its mount point and line alone, so that the report stays in proportion to the table.
 - The report puts a field that has a space in quotes. It writes control characters, backslashes, quotes and bytes that aren't UTF-8 in octal, as in `\012`.

@@ -20,6 +20,8 @@ pub data Report { text: Text, verdict: Verdict }
 
 const opening = "This report takes line order as mount order.\n"
 
+const max_repeated_bytes = 256  // Of a culprit's source and type together.
+
 const moved_at_boot = """
   Note: a mount listed before / may have been moved onto it at boot, as /proc, /sys and /dev
   often are. It would then still be visible, which line order can't show.
@@ -107,7 +109,7 @@ fn hidden_section(mounts: [Mount], culprits: [Size?]) -> Text {
     by = culprits[at] else continue
     culprit = mounts[by]
     position = if culprit.place.key == mount.place.key { "at the same place" } else { "higher up" }
-    text.add("Hidden: {described(mount)}\n  covered {position} by {described(culprit)}")
+    text.add("Hidden: {described(mount)}\n  covered {position} by {described_as_culprit(culprit)}")
     if culprits[by] is some(next) {
       text.add(", itself hidden by line {mounts[next].line_number}")
     }
@@ -180,6 +182,18 @@ fn described(mount: Mount) -> Text {
   details =
     "{printable(mount.source)}, {printable(mount.filesystem_type)}, line {mount.line_number}"
   "{printable(mount.place.path())} ({details})"
+}
+
+// A culprit is named once for each mount that it hides, so long details are left to its line
+// number. Its mount point can stay, since that's never longer than the hidden one.
+fn described_as_culprit(mount: Mount) -> Text {
+  claim result == culprit_label(mount)
+
+  if mount.source.size + mount.filesystem_type.size <= max_repeated_bytes {
+    return described(mount)
+  }
+
+  "{printable(mount.place.path())} (line {mount.line_number})"
 }
 
 // Anyone who can mount chooses these bytes, so they mustn't forge a line or drive the terminal.

@@ -69,3 +69,10 @@ test "a long field isn't repeated for each of the other mounts" (
   expect report_text("{others}{fields.join(" ")} 0 0\n{others}").size
     < usual_size + 2 * padding.size
 }
+
+test "a culprit with a long source and type is named by its place and line" {
+  source = "s".repeat(255)
+  expect report_text("a /d t o 0 0\n{source} /d t o 0 0\n")
+    .contains(" by /d ({source}, t, line 2)\n")
+  expect report_text("a /d t o 0 0\n{source} /d tt o 0 0\n").contains(" by /d (line 2)\n")
+}

@@ -35,7 +35,7 @@ spec fn hidden_entry(mounts: [Mount], culprits: [Size?], at: Int) -> [u8] {
     + "\n  covered "
     + (if culprit.place == mount.place { "at the same place" } else { "higher up" })
     + " by "
-    + label(culprit)
+    + culprit_label(culprit)
     + (if culprit_mount(mounts, culprits, by) is some(next) {
       ", itself hidden by line {next.line_number}"
     } else {
@@ -109,4 +109,9 @@ spec fn label(mount: Mount) -> [u8] {
     + ", "
     + shown(mount.filesystem_type)
     + ", line {mount.line_number})"
+}
+
+spec fn culprit_label(mount: Mount) -> [u8] {
+  if mount.source.size + mount.filesystem_type.size <= 256 { return label(mount) }
+  shown(mount.place.path()) + " (line {mount.line_number})"
 }

@@ -16,8 +16,12 @@ time_depths() {
 }
 
 even=$(time_depths 3000)
-mixed=$(time_depths '6000 - i')
-if [ "$mixed" -gt $((4 * even + 1000)) ]; then
-  echo "falling depths took $mixed ms, and an even depth $even ms"
-  exit 1
-fi
+
+# Falling, rising, shuffled, and half of them deep with the rest at every lesser depth.
+for depths in '6000 - i' 'i' 'i * 2477 % 6000' 'i < 3000 ? 4500 : i - 3000'; do
+  mixed=$(time_depths "$depths")
+  if [ "$mixed" -gt $((4 * even + 1000)) ]; then
+    echo "depths of $depths took $mixed ms, and an even depth $even ms"
+    exit 1
+  fi
+done

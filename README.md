@@ -66,7 +66,7 @@ Of the report:
 - **The command line:** that TABLE and PATH are taken from it, and that a wrong one exits with 2.
 - **Some wording:** the sentence for each flaw, and the note on `/`. When they appear is proved.
 - **That no field can put a control character in the report.** Which bytes are written in octal is proved, but not the digits.
-- **Speed,** on tables of 200,000 lines and on mount points 500,000 names deep.
+- **Speed,** on tables of 200,000 lines, on mount points 500,000 names deep, and on thousands of different depths. So is the report's size, when a field is very long.
 
 The whole output and the exit code are also compared with a plain model, on generated tables with and without damaged lines. The replay is compared with a model that walks a tree of mounts as the kernel does.
 

@@ -1,5 +1,6 @@
 // Works out what is left in sight when a list of mounts is made in order. A mount is known by its
 // position in that list.
+import ./directories { Directories }
 import ./places { Place }
 
 pub data Mount { line_number: Int, source: List<u8>, place: Place, filesystem_type: List<u8> }
@@ -33,54 +34,47 @@ pub fn find_culprits(mounts: [Mount]) -> List<Size?> {
 
   // Going backward, we know the next mount at each place, so no mount is compared with all the
   // rest.
-  var culprits = List<Size?>.filled(mounts.size, none), next_mount = Map<List<u8>, Size>()
-  var key_sizes = Set<Int>()
+  var culprits = List<Size?>.filled(mounts.size, none), next_mount = Map<Size, Size>()
+  var known = Directories.new()
   for at, mount in reverse mounts {
     invariant every done in at..mounts.size { is_culprit(mounts, done, culprits[done]) }
-    invariant every key, next in next_mount {
-      at <= next < mounts.size and mounts[next].place.key == key
+    invariant every directory, next in next_mount {
+      directory < known.keys.size
+        and at <= next < mounts.size
+        and mounts[next].place.key == known.keys[directory]
     }
 
     invariant every done in at..mounts.size {
-      next_mount.get(mounts[done].place.key) is some(next) and next <= done
+      any directory, next in next_mount {
+        known.keys[directory] == mounts[done].place.key and next <= done
+      }
     }
 
-    culprits[at] = earliest_at_or_above(mount.place, next_mount, key_sizes)
-    next_mount[mount.place.key] = at
-    key_sizes.add(mount.place.key.size)
+    trail = known.trail_to(mount.place)
+    culprits[at] = earliest_on(trail, next_mount)
+    prove every directory, next in next_mount {
+      if mount.place.key.starts_with(known.keys[directory]) {
+        culprits[at] is some(by) and by <= next
+      }
+    }
+
+    prove is_culprit(mounts, at, culprits[at])
+    next_mount[trail[trail.size - 1]] = at
   }
 
   culprits
 }
 
-// Hashing every ancestor of a very deep place takes quadratic time, so `key_sizes` says which of
-// them are worth looking up.
-fn earliest_at_or_above(
-  place: Place,
-  positions: Map<List<u8>, Size>,
-  key_sizes: Set<Int>,
-) -> Size? {
-  proved require every key, _ in positions { key_sizes.has(key.size) }
+fn earliest_on(trail: [Size], positions: Map<Size, Size>) -> Size? {
   claim if result is some(earliest) {
-    any key, position in positions { place.key.starts_with(key) and position == earliest }
+    any directory in trail { positions.get(directory) == earliest }
   }
 
-  claim every key, position in positions {
-    if key.ends_with("/") and place.key.starts_with(key) {
-      result is some(earliest) and earliest <= position
-    }
+  claim every directory, position in positions {
+    if trail.has(directory) { result is some(earliest) and earliest <= position }
   }
 
-  var found: Size? = none
-  for end, byte in place.key {
-    if byte == '/'
-        and key_sizes.has(end + 1)
-        and positions.get(place.key[..end + 1]) is some(position) {
-      found = min(position, found else position)
-    }
-  }
-
-  found
+  trail.filter_map(directory => positions.get(directory)).min()
 }
 
 // The mount that someone would reach at `place`, or none if no mount holds it.

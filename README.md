@@ -58,12 +58,13 @@ Of the mounts that were read:
 Of the report:
 - It opens with the sentence on line order. Whatever the verdict, it lists every hidden mount with its culprit and their line numbers, what PATH reaches, and every warning. It holds nothing but what src/report_layout.stet sets out.
 - The verdict is incomplete exactly when there's a warning or no mount was read. Otherwise it's "all visible" exactly when no mount is hidden.
+- A command line that's accepted always leads to a run, on the TABLE and PATH that were parsed from it.
 - If the table is read and the report is written, what's printed is the report on that table, and the exit code is 0, 1 or 3 as its verdict says. If either fails, the code is 2.
 
 ## What's only tested
 - **The C code and glibc's parsing.** The proofs allow any fields that fit in the line, so only tests show that they're the line's own, with escapes such as `\040` decoded.
 - **Telling a comment from a mount whose source starts with `#`,** which gets a warning.
-- **The command line:** that TABLE and PATH are taken from it, and that a wrong one exits with 2.
+- **The command line:** how it's parsed into TABLE and PATH, and that a wrong one exits with 2.
 - **Some wording:** the sentence for each flaw, and the note on `/`. When they appear is proved.
 - **That no field can put a control character in the report.** Which bytes are written in octal is proved, but not the digits.
 - **Speed,** on tables of 200,000 lines, on mount points 500,000 names deep, and on thousands of different depths. So is the report's size, when a field is very long.

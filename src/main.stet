@@ -51,6 +51,14 @@ fn run(table_path: Path?, query: Place?) -> u8 {
 }
 
 fn main() -> u8 {
+  // A sound command line always leads to a run, on the TABLE and PATH that it names.
+  claim cli.read<Options>.calls.size == 1
+  claim after cli.read<Options> returned options { parse_query(options.path) called }
+  claim after parse_query returned query { run(_, query) called }
+  claim before run(table_path, _) {
+    any cli.read<Options> returned options { table_path == options.saved_table.path() }
+  }
+
   claim before run(_, query) { parse_query returned query }
   claim every run returned code { result == code }
   claim if run failed _ { result == 2 }

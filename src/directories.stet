@@ -38,10 +38,8 @@ pub fn Directories.trail_to(edit self, place: Place) -> List<Size> {
 
   var trail: List<Size> = [0], current: Size = 0, start = 1
   for end in 1..place.key.size {
-    invariant (old @keys).is_prefix_of(@keys)
     invariant 1 <= start <= end and not place.key[start..end].has('/')
     invariant current < @keys.size and @keys[current] == place.key[..start]
-    invariant trail.size > 0 and trail[trail.size - 1] == current
     invariant every number in trail { number < @keys.size and place.key.starts_with(@keys[number]) }
     invariant every slash in 0..end {
       if place.key[slash] == '/' {

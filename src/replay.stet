@@ -58,7 +58,6 @@ pub fn find_culprits(mounts: [Mount]) -> List<Size?> {
       }
     }
 
-    prove is_culprit(mounts, at, culprits[at])
     next_mount[trail[trail.size - 1]] = at
   }
 

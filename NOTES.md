@@ -6,6 +6,8 @@
 - **Is a line without its two closing numbers cut short?** It may be, so it gets a warning. fstab may leave them out, but a machine's mount table never does.
 - **Can a line of three or four words be trusted for its mount point?** It's replayed, with a warning, as a line that was cut after its type began. The kernel writes a space as `\040`, but in a table that was rewritten with bare spaces, `a /data old ext4` could be a cut line for "/data old". Then /data could be blamed, though the verdict would say that it's incomplete. Leaving such lines out would lose every mount whose line was cut in its options.
 - **Is `#x /data tmpfs rw 0 0` a comment or a mount?** glibc skips it, but older kernels write just that for a source that starts with `#`. So a comment of six words, with an absolute path second and two numbers last, is left out with a warning. An entry that was commented out by hand gets that warning too, unless a space follows the `#`.
+- **Should a mount with an empty source be replayed?** Its line starts with a space, so glibc takes its type for its mount point. It's left out, with a warning that it has no absolute mount point. Replaying it would mean overruling glibc's fields.
+- **Should `\043` in a source be shown as `#`?** Newer kernels write it so, and glibc 2.36 doesn't decode it, so the report has `\134043`. No verdict depends on it.
 
 ## Rules that must always hold
 1. A mount is called hidden exactly when a later line mounts something at the same place or higher up, and the first such line is named as the culprit.

@@ -1,4 +1,4 @@
-// buried-mounts TABLE [PATH]
+// buried-mounts [--rescue] TABLE [PATH]
 import cli
 import io
 import system
@@ -12,6 +12,7 @@ import ./saved_table { SavedTable }
 data Options {
   saved_table: cli.FileOrDash,  // a copy of /proc/mounts or /etc/mtab, or - for standard input
   path: Text?,                  // also show which filesystem this absolute path reaches
+  rescue: Bool,                 // take mounts listed before the root as moved onto it at boot
 }
 
 Options is cli.Cli { saved_table as "TABLE", path as "PATH" }
@@ -30,7 +31,7 @@ fn parse_query(path: Text?) -> Place? {
     else fail cli.invalid("buried-mounts", "PATH has to start with /")
 }
 
-fn run(table_path: Path?, query: Place?) -> u8 {
+fn run(table_path: Path?, query: Place?, is_rescue: Bool) -> u8 {
   // What's printed is the report on all that was read, and the exit code is its verdict's.
   claim before SavedTable.read(contents, limit) {
     io.Reader.read_all returned contents and limit == mntent.max_line_bytes
@@ -39,31 +40,35 @@ fn run(table_path: Path?, query: Place?) -> u8 {
   claim before io.reader_or_stdin(path) { path == table_path }
   claim if succeeds {
     any SavedTable.read returned saved {
-      report = Report.of(saved, query)
+      report = Report.of(saved, query, is_rescue)
       io.printed() == report.text and result == report.verdict.exit_code
     }
   }
 
   contents = io.reader_or_stdin(table_path).read_all()
-  Report { text, verdict } = Report.of(SavedTable.read(contents), query)
+  Report { text, verdict } = Report.of(SavedTable.read(contents), query, is_rescue)
   io.write_stdout(text)
   verdict.exit_code
 }
 
 fn main() -> u8 {
-  // A sound command line always leads to a run, on the TABLE and PATH that it names.
+  // A sound command line always leads to a run, on the TABLE, PATH and option that it names.
   claim cli.read<Options>.calls.size == 1
   claim after cli.read<Options> returned options { parse_query(options.path) called }
-  claim after parse_query returned query { run(_, query) called }
-  claim before run(table_path, _) {
-    any cli.read<Options> returned options { table_path == options.saved_table.path() }
+  claim after parse_query returned query { run(_, query, _) called }
+  claim before run(table_path, _, is_rescue) {
+    any cli.read<Options> returned options {
+      table_path == options.saved_table.path() and is_rescue == options.rescue
+    }
   }
 
-  claim before run(_, query) { parse_query returned query }
+  claim before run(_, query, _) { parse_query returned query }
   claim every run returned code { result == code }
   claim if run failed _ { result == 2 }
 
   options = cli.read<Options>("buried-mounts") catch e { return cli.report(e) }
   query = parse_query(options.path) catch e { return cli.report(e) }
-  run(options.saved_table.path(), query) catch e { io.report(2, "buried-mounts: {e}") }
+  run(options.saved_table.path(), query, options.rescue) catch e {
+    io.report(2, "buried-mounts: {e}")
+  }
 }

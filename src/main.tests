@@ -94,9 +94,12 @@ test "a relative path is refused" with scenarios {
 }
 
 fn expect_as_modeled(made_up: MadeUpTable, path: Names?) {
-  (stdout, exit_code) = made_up.expected(path)
-  arguments = if path is some(names) { "- {model.spelled(names)}" } else { "-" }
-  expect run_command(arguments, input: made_up.text()) == CommandResult { exit_code, stdout }
+  operands = if path is some(names) { "- {model.spelled(names)}" } else { "-" }
+  for is_rescue in [false, true] {
+    (stdout, exit_code) = made_up.expected(path, is_rescue)
+    arguments = if is_rescue { "--rescue {operands}" } else { operands }
+    expect run_command(arguments, input: made_up.text()) == CommandResult { exit_code, stdout }
+  }
 }
 
 test "the whole report and the exit code match a plain model" (made_up: MadeUpTable, path: Names?)
@@ -143,4 +146,49 @@ test "a damaged table still lists what's hidden, by the lines of the file" with 
   with_tool(() => {
     expect run_command("-", input: input) == CommandResult { exit_code: 3, stdout }
   })
+}
+
+test "--rescue can stand before, between or after TABLE and PATH" with scenarios {
+  input = "proc /proc proc rw 0 0\nsda / ext4 rw 0 0\n"
+  arguments = each("--rescue - /proc", "- --rescue /proc", "- /proc --rescue")
+  with_tool(() => {
+    ran = run_command(arguments, input: input)
+    expect ran.exit_code == 0 and ran.stdout.contains("reaches /proc (proc, proc, line 1)")
+  })
+}
+
+// Runs the command with `saved` in the file t.
+fn expect_report(saved: Str, arguments: Str, exit_code: u8, stdout: Str) {
+  scenarios.run(main, autostart: false, files: [("t", saved)], () => {
+    expect run_command(arguments) == CommandResult { exit_code, stdout }
+  })
+}
+
+test "without --rescue, line order stands and no cover is expected" with scenarios {
+  saved = """
+    tmpfs /run tmpfs rw 0 0
+    /dev/sda1 / ext4 rw 0 0
+    systemd-1 /boot autofs rw,direct 0 0
+    /dev/sda2 /boot vfat rw 0 0
+
+    """
+  stdout = """
+    This report takes line order as mount order.
+
+    Hidden: /run (tmpfs, tmpfs, line 1)
+      covered higher up by / (/dev/sda1, ext4, line 2)
+    Hidden: /boot (systemd-1, autofs, line 3)
+      covered at the same place by /boot (/dev/sda2, vfat, line 4)
+
+    Note: a mount listed before / may have been moved onto it at boot, as /proc, /sys and /dev
+    often are. It would then still be visible, which line order can't show.
+
+    Path: /run/lock, if it crosses no symbolic link
+      reaches / (/dev/sda1, ext4, line 2)
+      and not, beneath it, /run (tmpfs, tmpfs, line 1)
+
+    Verdict: 2 of 4 mounts hidden.
+
+    """
+  expect_report(saved, "t /run/lock", exit_code: 1, stdout: stdout)
 }

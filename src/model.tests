@@ -35,10 +35,16 @@ const root_note = """
 
   """
 
-pub data Line { kind: Kind, point: Names }
+// What a line has for its type and options.
+pub table Filesystem | type_name: Str | options: Str {
+  plain              | "fs"           | "rw"
+  rootfs             | "rootfs"       | "rw"
+}
+
+pub data Line { kind: Kind, point: Names, filesystem: Filesystem = :plain }
 pub data MadeUpTable { lines: List<Line>, uses_crlf: Bool = false, lacks_last_ending: Bool = false }
 
-data Mounted { line_number: Int, point: Names, culprit: Size? = none }
+data Mounted { line_number: Int, point: Names, type_name: Text, culprit: Size? = none }
 
 pub fn spelled(names: [Name]) -> Text { "/" + names.map(name => name.name).join("/") }
 
@@ -46,25 +52,66 @@ pub fn is_at_or_above(outer: [Name], inner: [Name]) -> Bool {
   inner.first_items(outer.size) == outer
 }
 
+fn Line.text(self) -> Text {
+  @kind.text
+    .replace("POINT", spelled(@point))
+    .replace(" fs", " {@filesystem.type_name}")
+    .replace(" rw", " {@filesystem.options}")
+}
+
 pub fn MadeUpTable.text(self) -> Text {
   ending = if @uses_crlf { "\r\n" } else { "\n" }
-  text = @lines.map(line => line.kind.text.replace("POINT", spelled(line.point))).join(ending)
+  text = @lines.map(line => line.text()).join(ending)
   if @lines.is_empty() or @lacks_last_ending { text } else { text + ending }
 }
 
-// Makes the mounts one at a time. Each buries those still in sight at its place or below it.
-fn MadeUpTable.mounts(self) -> List<Mounted> {
+fn MadeUpTable.listed(self) -> List<Mounted> {
   var mounts = List<Mounted>()
   for at, line in @lines {
-    if not line.kind.is_replayed { continue }
+    if line.kind.is_replayed {
+      mounts.push(Mounted {
+        line_number: at + 1,
+        point: line.point,
+        type_name: line.filesystem.type_name,
+      })
+    }
+  }
+
+  mounts
+}
+
+// Gives the mounts in boot order, and the line that says so if any was moved.
+fn booted(listed: [Mounted]) -> (List<Mounted>, Text) {
+  root = listed.first_where(mount => mount.point.is_empty() and mount.type_name != "rootfs")
+    else return (listed, "")
+  line = root.line_number
+  ordered = listed.sorted_by(mount => {
+    if mount.line_number < line and not mount.point.is_empty() {
+      (line, 1)
+    } else {
+      (mount.line_number, 0)
+    }
+  })
+
+  if ordered == listed { return (listed, "") }
+  (
+    ordered,
+    "Exception: mounts listed before the root (line {line}) are taken as moved onto it at boot.\n",
+  )
+}
+
+// Makes the mounts one at a time. Each buries those still in sight at its place or below it.
+fn replayed(ordered: [Mounted]) -> List<Mounted> {
+  var mounts = List<Mounted>()
+  for mount in ordered {
     position = mounts.size
     for edit earlier in mounts {
-      if earlier.culprit is none and is_at_or_above(line.point, earlier.point) {
+      if earlier.culprit is none and is_at_or_above(mount.point, earlier.point) {
         earlier.culprit = position
       }
     }
 
-    mounts.push(Mounted { line_number: at + 1, point: line.point })
+    mounts.push(mount)
   }
 
   mounts
@@ -86,7 +133,7 @@ fn MadeUpTable.warnings(self) -> Text {
   text
 }
 
-fn Mounted.label(self) -> Text { "{spelled(@point)} (dev, fs, line {@line_number})" }
+fn Mounted.label(self) -> Text { "{spelled(@point)} (dev, {@type_name}, line {@line_number})" }
 
 fn path_answer(mounts: [Mounted], path: [Name]) -> Text {
   var text = "Path: {spelled(path)}, if it crosses no symbolic link\n"
@@ -102,8 +149,9 @@ fn path_answer(mounts: [Mounted], path: [Name]) -> Text {
 }
 
 // Returns what the command should print, and its exit code.
-pub fn MadeUpTable.expected(self, path: Names?) -> (Text, u8) {
-  mounts = @mounts()
+pub fn MadeUpTable.expected(self, path: Names?, is_rescue: Bool) -> (Text, u8) {
+  (ordered, exception) = if is_rescue { booted(@listed()) } else { (@listed(), "") }
+  mounts = replayed(ordered)
   var hidden = "", note = "", hidden_count = 0
   for mount in mounts {
     by = mount.culprit else continue
@@ -116,7 +164,9 @@ pub fn MadeUpTable.expected(self, path: Names?) -> (Text, u8) {
 
     hidden.add("\n")
     hidden_count += 1
-    if culprit.point.is_empty() and not mount.point.is_empty() { note = root_note }
+    if not is_rescue and culprit.point.is_empty() and not mount.point.is_empty() {
+      note = root_note
+    }
   }
 
   warnings = @warnings()
@@ -131,7 +181,7 @@ pub fn MadeUpTable.expected(self, path: Names?) -> (Text, u8) {
   }
 
   answer = if path is some(names) { path_answer(mounts, names) } else { "" }
-  var text = "This report takes line order as mount order.\n"
+  var text = "This report takes line order as mount order.\n{exception}"
   for section in [hidden, note, answer, warnings, "Verdict: {verdict}.\n"] {
     if section != "" { text.add("\n{section}") }
   }

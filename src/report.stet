@@ -1,6 +1,7 @@
 // Words the results for the operator.
 part report_layout, proofs/report
 
+import ./boot
 import ./places { Place }
 import ./replay { Mount }
 import ./saved_table { SavedTable, Warning }
@@ -28,19 +29,22 @@ const moved_at_boot = """
 
   """
 
-// With a `query`, the report also says what is reached there.
-pub fn Report.of(saved: SavedTable, query: Place? = none) -> Report {
+// With a `query`, the report also says what is reached there. A rescue goes by boot order.
+pub fn Report.of(saved: SavedTable, query: Place? = none, is_rescue: Bool = false) -> Report {
+  spec made = if is_rescue { boot.in_boot_order(saved.mounts) } else { saved.mounts }
   claim result.text.starts_with(opening)
   claim (result.verdict is :incomplete) == (saved.warnings.size > 0 or saved.mounts.size == 0)
   claim if result.verdict is not :incomplete {
     (result.verdict is :all_visible)
-      == every at in 0..saved.mounts.size { replay.is_culprit(saved.mounts, at, none) }
+      == every at in 0..made.size { replay.is_culprit(made, at, none) }
   }
 
   // It lists every hidden mount and every warning, whatever the verdict, and nothing else.
-  claim result.text == layout(saved, replay.find_culprits(saved.mounts), query, result.verdict)
+  claim result.text
+    == layout(saved, made, replay.find_culprits(made), query, is_rescue, result.verdict)
 
-  culprits = replay.find_culprits(saved.mounts)
+  mounts: [Mount] = if is_rescue { boot.in_boot_order(saved.mounts)[..] } else { saved.mounts }
+  culprits = replay.find_culprits(mounts)
   hidden_count = culprits.count(culprit => culprit is not none)
   verdict: Verdict = if not saved.is_complete() {
     :incomplete
@@ -51,11 +55,12 @@ pub fn Report.of(saved: SavedTable, query: Place? = none) -> Report {
   }
 
   var text: Text = opening
-  add_section(edit text, hidden_section(saved.mounts, culprits))
-  add_section(edit text, root_note(saved.mounts, culprits))
-  if query is some(place) { add_section(edit text, path_section(saved.mounts, place)) }
+  if is_rescue { text.add(exception_line(saved.mounts)) }
+  add_section(edit text, hidden_section(mounts, culprits))
+  if not is_rescue { add_section(edit text, root_note(mounts, culprits)) }
+  if query is some(place) { add_section(edit text, path_section(mounts, place)) }
   add_section(edit text, warning_section(saved.warnings))
-  add_section(edit text, verdict_line(verdict, hidden_count, saved.mounts.size))
+  add_section(edit text, verdict_line(verdict, hidden_count, mounts.size))
   Report { text, verdict }
 }
 
@@ -87,7 +92,7 @@ pub proof fn no_flaw_goes_unreported(saved: SavedTable, query: Place?, at: Size)
   culprits = replay.find_culprits(saved.mounts)
   entry = "Warning: line {saved.warnings[at].line_number} "
   warning_entry_is_listed(saved.warnings, at, entry)
-  sections_are_in_layout(saved, culprits, query, :incomplete, entry)
+  sections_are_in_layout(saved, saved.mounts, culprits, query, false, :incomplete, entry)
 }
 
 fn add_section(edit text: Text, section: Str) {
@@ -97,6 +102,13 @@ fn add_section(edit text: Text, section: Str) {
     text.add("\n")
     text.add(section)
   }
+}
+
+fn exception_line(listed: [Mount]) -> Text {
+  claim result == exception(listed)
+
+  line = boot.line_moved_onto(listed) else return ""
+  "Exception: mounts listed before the root (line {line}) are taken as moved onto it at boot.\n"
 }
 
 fn hidden_section(mounts: [Mount], culprits: [Size?]) -> Text {

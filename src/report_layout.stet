@@ -1,12 +1,20 @@
 // What a report has to say, for the claims in report.stet. None of this runs.
 part of report
 
-// The whole report. A blank line comes before each section that has anything to say.
-spec fn layout(saved: SavedTable, culprits: [Size?], query: Place?, verdict: Verdict) -> [u8] {
-  mounts = saved.mounts
+// The whole report. A blank line comes before each section that has anything to say. `mounts` are
+// the table's, in the order that they're taken to have been made.
+spec fn layout(
+  saved: SavedTable,
+  mounts: [Mount],
+  culprits: [Size?],
+  query: Place?,
+  is_rescue: Bool,
+  verdict: Verdict,
+) -> [u8] {
   "This report takes line order as mount order.\n"
+    + (if is_rescue { exception(saved.mounts) } else { "" })
     + spaced(hidden_entries(mounts, culprits, mounts.size))
-    + spaced(if blames_root(mounts, culprits) { moved_at_boot } else { "" })
+    + spaced(if not is_rescue and blames_root(mounts, culprits) { moved_at_boot } else { "" })
     + spaced(if query is some(place) { path_answer(mounts, place) } else { "" })
     + spaced(saved.warnings.flat_map(warning => warning_entry(warning)))
     + spaced(verdict_entry(verdict, culprits.count(culprit => culprit is not none), mounts.size))
@@ -14,6 +22,11 @@ spec fn layout(saved: SavedTable, culprits: [Size?], query: Place?, verdict: Ver
 
 spec fn spaced(section: [u8]) -> [u8] {
   if section.size == 0 { "" } else { "\n" + section }
+}
+
+spec fn exception(listed: [Mount]) -> [u8] {
+  line = boot.line_moved_onto(listed) else return ""
+  "Exception: mounts listed before the root (line {line}) are taken as moved onto it at boot.\n"
 }
 
 spec fn culprit_mount(mounts: [Mount], culprits: [Size?], at: Int) -> Mount? {

@@ -40,15 +40,17 @@ proof fn warning_entry_is_listed(warnings: [Warning], at: Int, part: [u8]) {
 // What's in the list of hidden mounts, the warnings or the verdict is in the report.
 proof fn sections_are_in_layout(
   saved: SavedTable,
+  mounts: [Mount],
   culprits: [Size?],
   query: Place?,
+  is_rescue: Bool,
   verdict: Verdict,
   part: [u8],
 ) {
   require part.size > 0
-  require hidden_entries(saved.mounts, culprits, saved.mounts.size).contains(part)
+  require hidden_entries(mounts, culprits, mounts.size).contains(part)
     or saved.warnings.flat_map(warning => warning_entry(warning)).contains(part)
-    or verdict_entry(verdict, culprits.count(culprit => culprit is not none), saved.mounts.size)
+    or verdict_entry(verdict, culprits.count(culprit => culprit is not none), mounts.size)
       .contains(part)
-  claim layout(saved, culprits, query, verdict).contains(part)
+  claim layout(saved, mounts, culprits, query, is_rescue, verdict).contains(part)
 }

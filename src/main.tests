@@ -1,6 +1,6 @@
 // These tests run the real main, with the real C library, on a simulated machine.
 import server/scenarios { CommandResult, run_command }
-import ./model { Kind, Line, MadeUpTable, Names }
+import ./model { Filesystem, Kind, Line, MadeUpTable, Names, Spot }
 
 const after_reboot: Str = embed "../samples/after-reboot.mounts"
 const damaged: Str = embed "../samples/damaged.mounts"
@@ -113,6 +113,14 @@ test "the whole report and the exit code match a plain model" (made_up: MadeUpTa
   })
 }
 
+test "a sound table of crowded mounts matches the model" (
+  mounts: List<(Spot, Filesystem)>,
+  spot: Spot,
+) with scenarios {
+  lines = mounts.map(((at, filesystem)) => Line { kind: :whole, point: at.names(), filesystem })
+  with_tool(() => expect_as_modeled(MadeUpTable { lines }, spot.names()))
+}
+
 test "a long table with every kind of line matches the model" with scenarios {
   points: List<Names> = [[:data, :old], [:database], [:data], [], [:data]]
   lines = points.flat_map(point => Kind.all.map(kind => Line { kind, point }))
@@ -191,4 +199,35 @@ test "without --rescue, line order stands and no cover is expected" with scenari
 
     """
   expect_report(saved, "t /run/lock", exit_code: 1, stdout: stdout)
+}
+
+test "only a trigger under its own filesystem is expected" with scenarios {
+  saved = """
+    /dev/sda1 / ext4 rw 0 0
+    auto.home /home autofs rw,indirect 0 0
+    /dev/sdb1 /home ext4 rw 0 0
+    systemd-1 /srv/share autofs rw,direct 0 0
+    /dev/sdc1 /srv xfs rw 0 0
+    auto.net /net/a autofs rw,offset 0 0
+    nas:/a /net/a nfs4 rw 0 0
+    auto.one /opt autofs rw,direct 0 0
+    auto.two /opt autofs rw,direct 0 0
+
+    """
+  stdout = """
+    This report takes line order as mount order.
+
+    Hidden: /home (auto.home, autofs, line 2)
+      covered at the same place by /home (/dev/sdb1, ext4, line 3)
+    Hidden: /srv/share (systemd-1, autofs, line 4)
+      covered higher up by /srv (/dev/sdc1, xfs, line 5)
+    Expected: /net/a (auto.net, autofs, line 6)
+      covered at the same place by /net/a (nas:/a, nfs4, line 7)
+    Hidden: /opt (auto.one, autofs, line 8)
+      covered at the same place by /opt (auto.two, autofs, line 9)
+
+    Verdict: 3 of 9 mounts hidden.
+
+    """
+  expect_report(saved, "--rescue t", exit_code: 1, stdout: stdout)
 }

@@ -5,6 +5,18 @@
 pub type Name = data | database | old
 pub type Names = List<Name> where it.size <= 3
 
+// Fewer places still, for tests in which mounts have to pile up.
+pub type Spot = root | data | data_old | data_old_old | data_data | database
+
+pub table Spot.names(self) -> Names {
+  :root         => []
+  :data         => [:data]
+  :data_old     => [:data, :old]
+  :data_old_old => [:data, :old, :old]
+  :data_data    => [:data, :data]
+  :database     => [:database]
+}
+
 // Each kind of line, with POINT for its mount point, and what the operator is told about it.
 pub table Kind  | text: Str                             | is_replayed: Bool | warning: Str {
   whole         | "dev POINT fs rw 0 0"                 | true              | ""
@@ -39,12 +51,22 @@ const root_note = """
 pub table Filesystem | type_name: Str | options: Str {
   plain              | "fs"           | "rw"
   rootfs             | "rootfs"       | "rw"
+  direct             | "autofs"       | "rw,direct,fd=7"
+  offset             | "autofs"       | "offset"
+  indirect           | "autofs"       | "rw,indirect"
+  not_autofs         | "fuse"         | "direct"
 }
 
 pub data Line { kind: Kind, point: Names, filesystem: Filesystem = :plain }
 pub data MadeUpTable { lines: List<Line>, uses_crlf: Bool = false, lacks_last_ending: Bool = false }
 
-data Mounted { line_number: Int, point: Names, type_name: Text, culprit: Size? = none }
+data Mounted {
+  line_number: Int,
+  point: Names,
+  type_name: Text,
+  is_trigger: Bool,
+  culprit: Size? = none,
+}
 
 pub fn spelled(names: [Name]) -> Text { "/" + names.map(name => name.name).join("/") }
 
@@ -73,6 +95,7 @@ fn MadeUpTable.listed(self) -> List<Mounted> {
         line_number: at + 1,
         point: line.point,
         type_name: line.filesystem.type_name,
+        is_trigger: line.filesystem is :direct | :offset and line.kind is not :no_options,
       })
     }
   }
@@ -135,6 +158,11 @@ fn MadeUpTable.warnings(self) -> Text {
 
 fn Mounted.label(self) -> Text { "{spelled(@point)} (dev, {@type_name}, line {@line_number})" }
 
+fn is_expected(mount: Mounted, culprit: Mounted) -> Bool {
+  if mount.type_name == "rootfs" { return mount.point.is_empty() }
+  mount.is_trigger and culprit.point == mount.point and culprit.type_name != "autofs"
+}
+
 fn path_answer(mounts: [Mounted], path: [Name]) -> Text {
   var text = "Path: {spelled(path)}, if it crosses no symbolic link\n"
   holders = mounts.filter(mount => is_at_or_above(mount.point, path))
@@ -157,13 +185,15 @@ pub fn MadeUpTable.expected(self, path: Names?, is_rescue: Bool) -> (Text, u8) {
     by = mount.culprit else continue
     culprit = mounts[by]
     height = if culprit.point == mount.point { "at the same place" } else { "higher up" }
-    hidden.add("Hidden: {mount.label()}\n  covered {height} by {culprit.label()}")
+    is_hidden = not (is_rescue and is_expected(mount, culprit))
+    hidden.add(if is_hidden { "Hidden" } else { "Expected" })
+    hidden.add(": {mount.label()}\n  covered {height} by {culprit.label()}")
     if culprit.culprit is some(next) {
       hidden.add(", itself hidden by line {mounts[next].line_number}")
     }
 
     hidden.add("\n")
-    hidden_count += 1
+    if is_hidden { hidden_count += 1 }
     if not is_rescue and culprit.point.is_empty() and not mount.point.is_empty() {
       note = root_note
     }

@@ -3,7 +3,13 @@
 import ./directories { Directories }
 import ./places { Place }
 
-pub data Mount { line_number: Int, source: List<u8>, place: Place, filesystem_type: List<u8> }
+pub data Mount {
+  line_number: Int,
+  source: List<u8>,
+  place: Place,
+  filesystem_type: List<u8>,
+  is_trigger: Bool = false,  // An automounter mounts a filesystem right on top of it, on demand.
+}
 
 // The culprit is the first later mount at the same place or higher up, if there is one.
 pub spec fn is_culprit(mounts: [Mount], at: Int, culprit: Size?) -> Bool {

@@ -4,6 +4,7 @@ part report_layout, proofs/report
 import ./boot
 import ./places { Place }
 import ./replay { Mount }
+import ./rescue
 import ./saved_table { SavedTable, Warning }
 
 pub table Verdict | exit_code: u8 {
@@ -29,23 +30,31 @@ const moved_at_boot = """
 
   """
 
-// With a `query`, the report also says what is reached there. A rescue goes by boot order.
+// With a `query`, the report also says what is reached there. A rescue goes by boot order, and
+// expects some covers.
 pub fn Report.of(saved: SavedTable, query: Place? = none, is_rescue: Bool = false) -> Report {
   spec made = if is_rescue { boot.in_boot_order(saved.mounts) } else { saved.mounts }
   claim result.text.starts_with(opening)
   claim (result.verdict is :incomplete) == (saved.warnings.size > 0 or saved.mounts.size == 0)
   claim if result.verdict is not :incomplete {
-    (result.verdict is :all_visible)
-      == every at in 0..made.size { replay.is_culprit(made, at, none) }
+    (result.verdict is :all_visible) == every at in 0..made.size {
+      not hidden_in(made, replay.find_culprits(made), is_rescue)[at]
+    }
   }
 
-  // It lists every hidden mount and every warning, whatever the verdict, and nothing else.
+  // It lists every covered mount and every warning, whatever the verdict, and nothing else.
   claim result.text
     == layout(saved, made, replay.find_culprits(made), query, is_rescue, result.verdict)
 
   mounts: [Mount] = if is_rescue { boot.in_boot_order(saved.mounts)[..] } else { saved.mounts }
   culprits = replay.find_culprits(mounts)
-  hidden_count = culprits.count(culprit => culprit is not none)
+  hidden = if is_rescue {
+    rescue.find_hidden(mounts, culprits)
+  } else {
+    culprits.map(culprit => culprit is not none)
+  }
+
+  hidden_count = hidden.count(is_hidden => is_hidden)
   verdict: Verdict = if not saved.is_complete() {
     :incomplete
   } else if hidden_count > 0 {
@@ -56,7 +65,7 @@ pub fn Report.of(saved: SavedTable, query: Place? = none, is_rescue: Bool = fals
 
   var text: Text = opening
   if is_rescue { text.add(exception_line(saved.mounts)) }
-  add_section(edit text, hidden_section(mounts, culprits))
+  add_section(edit text, covered_section(mounts, culprits, hidden))
   if not is_rescue { add_section(edit text, root_note(mounts, culprits)) }
   if query is some(place) { add_section(edit text, path_section(mounts, place)) }
   add_section(edit text, warning_section(saved.warnings))
@@ -79,7 +88,8 @@ pub proof fn no_buried_mount_goes_unreported(
   entry = "Hidden: " + label(saved.mounts[at])
   prove replay.is_culprit(saved.mounts, at, culprits[at])
     and not replay.is_culprit(saved.mounts, at, none)
-  hidden_entry_is_listed(saved.mounts, culprits, saved.mounts.size, at, entry)
+  hidden = hidden_in(saved.mounts, culprits, false)
+  covered_entry_is_listed(saved.mounts, culprits, hidden, saved.mounts.size, at, entry)
 }
 
 // And of each line that has a flaw, and that the verdict is incomplete for it.
@@ -111,17 +121,18 @@ fn exception_line(listed: [Mount]) -> Text {
   "Exception: mounts listed before the root (line {line}) are taken as moved onto it at boot.\n"
 }
 
-fn hidden_section(mounts: [Mount], culprits: [Size?]) -> Text {
-  claim result == hidden_entries(mounts, culprits, mounts.size)
+fn covered_section(mounts: [Mount], culprits: [Size?], hidden: [Bool]) -> Text {
+  claim result == covered_entries(mounts, culprits, hidden, mounts.size)
 
   var text = ""
   for at, mount in mounts {
-    invariant text == hidden_entries(mounts, culprits, at)
+    invariant text == covered_entries(mounts, culprits, hidden, at)
 
     by = culprits[at] else continue
     culprit = mounts[by]
     position = if culprit.place.key == mount.place.key { "at the same place" } else { "higher up" }
-    text.add("Hidden: {described(mount)}\n  covered {position} by {described_as_culprit(culprit)}")
+    text.add(if hidden[at] { "Hidden: " } else { "Expected: " })
+    text.add("{described(mount)}\n  covered {position} by {described_as_culprit(culprit)}")
     if culprits[by] is some(next) {
       text.add(", itself hidden by line {mounts[next].line_number}")
     }

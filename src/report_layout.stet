@@ -11,13 +11,22 @@ spec fn layout(
   is_rescue: Bool,
   verdict: Verdict,
 ) -> [u8] {
+  hidden = hidden_in(mounts, culprits, is_rescue)
   "This report takes line order as mount order.\n"
     + (if is_rescue { exception(saved.mounts) } else { "" })
-    + spaced(hidden_entries(mounts, culprits, mounts.size))
+    + spaced(covered_entries(mounts, culprits, hidden, mounts.size))
     + spaced(if not is_rescue and blames_root(mounts, culprits) { moved_at_boot } else { "" })
     + spaced(if query is some(place) { path_answer(mounts, place) } else { "" })
     + spaced(saved.warnings.flat_map(warning => warning_entry(warning)))
-    + spaced(verdict_entry(verdict, culprits.count(culprit => culprit is not none), mounts.size))
+    + spaced(verdict_entry(verdict, hidden.count_of(true), mounts.size))
+}
+
+// Says of each mount whether it's hidden. Only a rescue expects any cover.
+spec fn hidden_in(mounts: [Mount], culprits: [Size?], is_rescue: Bool) -> [Bool] {
+  range_list(0, mounts.size).map(
+    at => culprit_mount(mounts, culprits, at) is some(culprit)
+      and not (is_rescue and rescue.is_expected_cover(mounts[at], culprit))
+  )
 }
 
 spec fn spaced(section: [u8]) -> [u8] {
@@ -34,16 +43,16 @@ spec fn culprit_mount(mounts: [Mount], culprits: [Size?], at: Int) -> Mount? {
 }
 
 // The entries for the first `count` mounts.
-spec fn hidden_entries(mounts: [Mount], culprits: [Size?], count: Int) -> [u8] {
-  range_list(0, count).flat_map(at => hidden_entry(mounts, culprits, at))
+spec fn covered_entries(mounts: [Mount], culprits: [Size?], hidden: [Bool], count: Int) -> [u8] {
+  range_list(0, count).flat_map(at => covered_entry(mounts, culprits, hidden, at))
 }
 
 // A visible mount has no entry.
-spec fn hidden_entry(mounts: [Mount], culprits: [Size?], at: Int) -> [u8] {
+spec fn covered_entry(mounts: [Mount], culprits: [Size?], hidden: [Bool], at: Int) -> [u8] {
   mount = mounts.get(at) else return ""
   some(some(by)) = culprits.get(at) else return ""
   culprit = mounts.get(by) else return ""
-  "Hidden: "
+  (if hidden.get(at) == true { "Hidden: " } else { "Expected: " })
     + label(mount)
     + "\n  covered "
     + (if culprit.place == mount.place { "at the same place" } else { "higher up" })

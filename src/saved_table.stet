@@ -193,6 +193,9 @@ fn check_entry(entry: Entry, words: [[u8]], line_number: Int) -> Reading {
     mount.line_number == line_number
       and mount.source == entry.source
       and mount.filesystem_type == entry.filesystem_type
+      and mount.is_trigger
+        == (entry.filesystem_type == "autofs"
+          and any option in entry.options.parts(',') { option == "direct" or option == "offset" })
   }
 
   // A warning says what's really wrong.
@@ -233,7 +236,20 @@ fn check_entry(entry: Entry, words: [[u8]], line_number: Int) -> Reading {
     return Reading { flaw: :stray_fields }
   }
 
-  mount = Mount { line_number, source: entry.source, place, filesystem_type: entry.filesystem_type }
+  mount = Mount {
+    line_number,
+    source: entry.source,
+    place,
+    filesystem_type: entry.filesystem_type,
+    is_trigger: is_trigger(entry),
+  }
+
   is_whole = entry.options.size > 0 and words.size == whole_field_count
   Reading { mount, flaw: if is_whole { none } else { :missing_fields } }
+}
+
+// An indirect autofs mount is no trigger, since its filesystems are mounted inside it.
+fn is_trigger(entry: Entry) -> Bool {
+  entry.filesystem_type == "autofs"
+    and entry.options.split(',').any(option => option == "direct" or option == "offset")
 }

@@ -6,22 +6,23 @@ proof fn start_is_found(text: [u8], part: [u8]) {
   claim text.contains(part)
 }
 
-proof fn hidden_entry_is_listed(
+proof fn covered_entry_is_listed(
   mounts: [Mount],
   culprits: [Size?],
+  hidden: [Bool],
   count: Int,
   at: Int,
   part: [u8],
 ) {
-  require 0 <= at < count, hidden_entry(mounts, culprits, at).starts_with(part)
+  require 0 <= at < count, covered_entry(mounts, culprits, hidden, at).starts_with(part)
   decreases count
-  claim hidden_entries(mounts, culprits, count).contains(part)
+  claim covered_entries(mounts, culprits, hidden, count).contains(part)
 
-  last = hidden_entry(mounts, culprits, count - 1)
+  last = covered_entry(mounts, culprits, hidden, count - 1)
   if at == count - 1 {
     start_is_found(last, part)
   } else {
-    hidden_entry_is_listed(mounts, culprits, count - 1, at, part)
+    covered_entry_is_listed(mounts, culprits, hidden, count - 1, at, part)
   }
 }
 
@@ -37,7 +38,7 @@ proof fn warning_entry_is_listed(warnings: [Warning], at: Int, part: [u8]) {
   }
 }
 
-// What's in the list of hidden mounts, the warnings or the verdict is in the report.
+// What's in the list of covered mounts, the warnings or the verdict is in the report.
 proof fn sections_are_in_layout(
   saved: SavedTable,
   mounts: [Mount],
@@ -48,9 +49,10 @@ proof fn sections_are_in_layout(
   part: [u8],
 ) {
   require part.size > 0
-  require hidden_entries(mounts, culprits, mounts.size).contains(part)
+  require covered_entries(mounts, culprits, hidden_in(mounts, culprits, is_rescue), mounts.size)
+      .contains(part)
     or saved.warnings.flat_map(warning => warning_entry(warning)).contains(part)
-    or verdict_entry(verdict, culprits.count(culprit => culprit is not none), mounts.size)
+    or verdict_entry(verdict, hidden_in(mounts, culprits, is_rescue).count_of(true), mounts.size)
       .contains(part)
   claim layout(saved, mounts, culprits, query, is_rescue, verdict).contains(part)
 }

@@ -9,10 +9,14 @@ import ./saved_table { SavedTable }
 
 // Shows which filesystems in a saved mount table are hidden under later mounts.
 // Exits with 0 if none is, 1 if some are, 3 if the verdict is incomplete, and 2 on an error.
+// With --rescue, mounts listed before the root count as moved onto it at boot, and a covered rootfs
+// or an automount's trigger under its filesystem is expected, not hidden. With PATH too, it lists
+// the steps to get back the closest hidden mount that holds PATH. It unmounts nothing itself.
+// A table can't show busy mounts or propagation, so a step may fail, or unmount more elsewhere.
 data Options {
   saved_table: cli.FileOrDash,  // a copy of /proc/mounts or /etc/mtab, or - for standard input
   path: Text?,                  // also show which filesystem this absolute path reaches
-  rescue: Bool,                 // take mounts listed before the root as moved onto it at boot
+  rescue: Bool,                 // go by boot order, and say what to unmount to get PATH back
 }
 
 Options is cli.Cli { saved_table as "TABLE", path as "PATH" }

@@ -231,3 +231,212 @@ test "only a trigger under its own filesystem is expected" with scenarios {
     """
   expect_report(saved, "--rescue t", exit_code: 1, stdout: stdout)
 }
+
+test "a healthy machine has nothing hidden in boot order" with scenarios {
+  saved = """
+    sysfs /sys sysfs rw 0 0
+    proc /proc proc rw 0 0
+    udev /dev devtmpfs rw 0 0
+    devpts /dev/pts devpts rw 0 0
+    tmpfs /run tmpfs rw 0 0
+    /dev/sda1 / ext4 rw 0 0
+    systemd-1 /proc/sys/fs/binfmt_misc autofs rw,fd=29,direct,pipe_ino=17350 0 0
+    /dev/sdb1 /data xfs rw 0 0
+    binfmt_misc /proc/sys/fs/binfmt_misc binfmt_misc rw 0 0
+
+    """
+  stdout = """
+    This report takes line order as mount order.
+    Exception: mounts listed before the root (line 6) are taken as moved onto it at boot.
+
+    Expected: /proc/sys/fs/binfmt_misc (systemd-1, autofs, line 7)
+      covered at the same place by /proc/sys/fs/binfmt_misc (binfmt_misc, binfmt_misc, line 9)
+
+    Path: /run/lock, if it crosses no symbolic link
+      reaches /run (tmpfs, tmpfs, line 5)
+      and not, beneath it, / (/dev/sda1, ext4, line 6)
+
+    No steps: no hidden mount holds this path.
+
+    Verdict: 0 of 9 mounts hidden.
+
+    """
+  expect_report(saved, "--rescue t /run/lock", exit_code: 0, stdout: stdout)
+}
+
+test "the steps clear each cover and what's mounted in it, latest first" with scenarios {
+  saved = """
+    /dev/sda1 / ext4 rw 0 0
+    /dev/sdc1 /database xfs rw 0 0
+    /dev/sdb1 /data/photos ext4 rw 0 0
+    /dev/sdf1 /data/music ext4 rw 0 0
+    /dev/sdd1 /data xfs rw 0 0
+    tmpfs /data/cache tmpfs rw 0 0
+    /dev/sde1 /data xfs rw 0 0
+    nas:/x /data/my\\040share nfs4 rw 0 0
+    /dev/sdg1 /database/wal xfs rw 0 0
+
+    """
+  stdout = """
+    This report takes line order as mount order.
+
+    Hidden: /data/photos (/dev/sdb1, ext4, line 3)
+      covered higher up by /data (/dev/sdd1, xfs, line 5), itself hidden by line 7
+    Hidden: /data/music (/dev/sdf1, ext4, line 4)
+      covered higher up by /data (/dev/sdd1, xfs, line 5), itself hidden by line 7
+    Hidden: /data (/dev/sdd1, xfs, line 5)
+      covered at the same place by /data (/dev/sde1, xfs, line 7)
+    Hidden: /data/cache (tmpfs, tmpfs, line 6)
+      covered higher up by /data (/dev/sde1, xfs, line 7)
+
+    Path: /data/photos/2026, if it crosses no symbolic link
+      reaches /data (/dev/sde1, xfs, line 7)
+      and not, beneath it, /data (/dev/sdd1, xfs, line 5)
+      and not, beneath it, /data/photos (/dev/sdb1, ext4, line 3)
+      and not, beneath it, / (/dev/sda1, ext4, line 1)
+
+    To get back /data/photos (/dev/sdb1, ext4, line 3), unmount in this order:
+      "/data/my share" (nas:/x, nfs4, line 8)
+      /data (/dev/sde1, xfs, line 7)
+      /data/cache (tmpfs, tmpfs, line 6), whose files may be lost
+      /data (/dev/sdd1, xfs, line 5)
+
+    Verdict: 4 of 9 mounts hidden.
+
+    """
+  expect_report(saved, "t /data/photos/2026 --rescue", exit_code: 1, stdout: stdout)
+}
+
+test "the latest of two hidden mounts at a place is the one to get back" with scenarios {
+  saved = """
+    rootfs / rootfs rw 0 0
+    udev /dev devtmpfs rw 0 0
+    one /dev/shm tmpfs rw 0 0
+    /dev/vda / ext4 rw 0 0
+    two /dev/shm tmpfs rw 0 0
+    three /dev/shm ramfs rw 0 0
+
+    """
+  stdout = """
+    This report takes line order as mount order.
+    Exception: mounts listed before the root (line 4) are taken as moved onto it at boot.
+
+    Expected: / (rootfs, rootfs, line 1)
+      covered at the same place by / (/dev/vda, ext4, line 4)
+    Hidden: /dev/shm (one, tmpfs, line 3)
+      covered at the same place by /dev/shm (two, tmpfs, line 5), itself hidden by line 6
+    Hidden: /dev/shm (two, tmpfs, line 5)
+      covered at the same place by /dev/shm (three, ramfs, line 6)
+
+    Path: /dev/shm/x, if it crosses no symbolic link
+      reaches /dev/shm (three, ramfs, line 6)
+      and not, beneath it, /dev/shm (two, tmpfs, line 5)
+      and not, beneath it, /dev/shm (one, tmpfs, line 3)
+      and not, beneath it, /dev (udev, devtmpfs, line 2)
+      and not, beneath it, / (/dev/vda, ext4, line 4)
+      and not, beneath it, / (rootfs, rootfs, line 1)
+
+    To get back /dev/shm (two, tmpfs, line 5), unmount in this order:
+      /dev/shm (three, ramfs, line 6), whose files may be lost
+
+    Verdict: 2 of 6 mounts hidden.
+
+    """
+  expect_report(saved, "--rescue t /dev/shm/x", exit_code: 1, stdout: stdout)
+}
+
+test "an expected mount is never the one to get back, but can be a step" with scenarios {
+  saved = """
+    /dev/sda1 / ext4 rw 0 0
+    systemd-1 /mnt/nas autofs rw,direct 0 0
+    nas:/docs /mnt/nas nfs4 rw 0 0
+    /dev/sdb1 /mnt ext4 rw 0 0
+    systemd-1 /mnt/usb autofs rw,direct 0 0
+    /dev/sdc1 /mnt/usb vfat rw 0 0
+
+    """
+  stdout = """
+    This report takes line order as mount order.
+
+    Expected: /mnt/nas (systemd-1, autofs, line 2)
+      covered at the same place by /mnt/nas (nas:/docs, nfs4, line 3), itself hidden by line 4
+    Hidden: /mnt/nas (nas:/docs, nfs4, line 3)
+      covered higher up by /mnt (/dev/sdb1, ext4, line 4)
+    Expected: /mnt/usb (systemd-1, autofs, line 5)
+      covered at the same place by /mnt/usb (/dev/sdc1, vfat, line 6)
+
+    Path: /mnt/nas/docs, if it crosses no symbolic link
+      reaches /mnt (/dev/sdb1, ext4, line 4)
+      and not, beneath it, /mnt/nas (nas:/docs, nfs4, line 3)
+      and not, beneath it, /mnt/nas (systemd-1, autofs, line 2)
+      and not, beneath it, / (/dev/sda1, ext4, line 1)
+
+    To get back /mnt/nas (nas:/docs, nfs4, line 3), unmount in this order:
+      /mnt/usb (/dev/sdc1, vfat, line 6)
+      /mnt/usb (systemd-1, autofs, line 5)
+      /mnt (/dev/sdb1, ext4, line 4)
+
+    Verdict: 1 of 6 mounts hidden.
+
+    """
+  expect_report(saved, "--rescue t /mnt/nas/docs", exit_code: 1, stdout: stdout)
+}
+
+test "there are no steps if / would have to be unmounted" with scenarios {
+  saved = """
+    proc /proc proc rw 0 0
+    /dev/sda1 / ext4 rw 0 0
+    /dev/sdb1 /data xfs rw 0 0
+    overlay / overlay rw 0 0
+
+    """
+  stdout = """
+    This report takes line order as mount order.
+    Exception: mounts listed before the root (line 2) are taken as moved onto it at boot.
+
+    Hidden: / (/dev/sda1, ext4, line 2)
+      covered at the same place by / (overlay, overlay, line 4)
+    Hidden: /proc (proc, proc, line 1)
+      covered higher up by / (overlay, overlay, line 4)
+    Hidden: /data (/dev/sdb1, xfs, line 3)
+      covered higher up by / (overlay, overlay, line 4)
+
+    Path: /data, if it crosses no symbolic link
+      reaches / (overlay, overlay, line 4)
+      and not, beneath it, /data (/dev/sdb1, xfs, line 3)
+      and not, beneath it, / (/dev/sda1, ext4, line 2)
+
+    No steps: / would have to be unmounted.
+
+    Verdict: 3 of 4 mounts hidden.
+
+    """
+  expect_report(saved, "--rescue t /data", exit_code: 1, stdout: stdout)
+}
+
+test "there are no steps under an incomplete verdict" with scenarios {
+  saved = """
+    /dev/sdb1 /data/photos ext4 rw 0 0
+    /dev/sdd1 /data xfs rw 0 0
+    /dev/sde1 /data/ca
+
+    """
+  stdout = """
+    This report takes line order as mount order.
+
+    Hidden: /data/photos (/dev/sdb1, ext4, line 1)
+      covered higher up by /data (/dev/sdd1, xfs, line 2)
+
+    Path: /data/photos, if it crosses no symbolic link
+      reaches /data (/dev/sdd1, xfs, line 2)
+      and not, beneath it, /data/photos (/dev/sdb1, ext4, line 1)
+
+    No steps: the verdict is incomplete.
+
+    Warning: line 3 ends at its mount point, which may have been cut short. It was left out.
+
+    Verdict: INCOMPLETE. 1 of 2 mounts hidden, going only by what could be read.
+
+    """
+  expect_report(saved, "--rescue t /data/photos", exit_code: 3, stdout: stdout)
+}

@@ -54,6 +54,9 @@ pub table Filesystem | type_name: Str | options: Str {
   direct             | "autofs"       | "rw,direct,fd=7"
   offset             | "autofs"       | "offset"
   indirect           | "autofs"       | "rw,indirect"
+  tmpfs              | "tmpfs"        | "rw"
+  ramfs              | "ramfs"        | "rw"
+  devtmpfs           | "devtmpfs"     | "rw"
   not_autofs         | "fuse"         | "direct"
 }
 
@@ -176,12 +179,34 @@ fn path_answer(mounts: [Mounted], path: [Name]) -> Text {
   text
 }
 
+// `hidden` has the positions of the hidden mounts.
+fn steps_answer(mounts: [Mounted], hidden: [Size], path: [Name]) -> Text {
+  target = hidden
+      .filter(at => is_at_or_above(mounts[at].point, path))
+      .max_by(at => (mounts[at].point.size, at))
+    else return "No steps: no hidden mount holds this path.\n"
+  var covers = List<Mounted>(), steps = List<Mounted>()
+  for mount in mounts[target + 1..] {
+    if is_at_or_above(mount.point, mounts[target].point) { covers.push(mount) }
+    if covers.any(cover => is_at_or_above(cover.point, mount.point)) { steps.push(mount) }
+  }
+
+  if steps.any(step => step.point.is_empty()) { return "No steps: / would have to be unmounted.\n" }
+  var text = "To get back {mounts[target].label()}, unmount in this order:\n"
+  for step in reverse steps {
+    remark = if step.type_name is "tmpfs" | "ramfs" { ", whose files may be lost" } else { "" }
+    text.add("  {step.label()}{remark}\n")
+  }
+
+  text
+}
+
 // Returns what the command should print, and its exit code.
 pub fn MadeUpTable.expected(self, path: Names?, is_rescue: Bool) -> (Text, u8) {
   (ordered, exception) = if is_rescue { booted(@listed()) } else { (@listed(), "") }
   mounts = replayed(ordered)
-  var hidden = "", note = "", hidden_count = 0
-  for mount in mounts {
+  var hidden = "", note = "", hidden_at = List<Size>()
+  for at, mount in mounts {
     by = mount.culprit else continue
     culprit = mounts[by]
     height = if culprit.point == mount.point { "at the same place" } else { "higher up" }
@@ -193,13 +218,14 @@ pub fn MadeUpTable.expected(self, path: Names?, is_rescue: Bool) -> (Text, u8) {
     }
 
     hidden.add("\n")
-    if is_hidden { hidden_count += 1 }
+    if is_hidden { hidden_at.push(at) }
     if not is_rescue and culprit.point.is_empty() and not mount.point.is_empty() {
       note = root_note
     }
   }
 
   warnings = @warnings()
+  hidden_count = hidden_at.size
   tally =
     "{hidden_count} of {mounts.size} {if mounts.size == 1 { "mount" } else { "mounts" }} hidden"
   (verdict, exit_code) = if mounts.is_empty() {
@@ -211,8 +237,14 @@ pub fn MadeUpTable.expected(self, path: Names?, is_rescue: Bool) -> (Text, u8) {
   }
 
   answer = if path is some(names) { path_answer(mounts, names) } else { "" }
+  steps = match path {
+    some(_) if is_rescue and exit_code == 3 => "No steps: the verdict is incomplete.\n"
+    some(names) if is_rescue => steps_answer(mounts, hidden_at, names)
+    else => ""
+  }
+
   var text = "This report takes line order as mount order.\n{exception}"
-  for section in [hidden, note, answer, warnings, "Verdict: {verdict}.\n"] {
+  for section in [hidden, note, answer, steps, warnings, "Verdict: {verdict}.\n"] {
     if section != "" { text.add("\n{section}") }
   }
 

@@ -30,8 +30,8 @@ const moved_at_boot = """
 
   """
 
-// With a `query`, the report also says what is reached there. A rescue goes by boot order, and
-// expects some covers.
+// With a `query`, the report also says what is reached there. A rescue goes by boot order,
+// expects some covers, and says what to unmount.
 pub fn Report.of(saved: SavedTable, query: Place? = none, is_rescue: Bool = false) -> Report {
   spec made = if is_rescue { boot.in_boot_order(saved.mounts) } else { saved.mounts }
   claim result.text.starts_with(opening)
@@ -67,7 +67,13 @@ pub fn Report.of(saved: SavedTable, query: Place? = none, is_rescue: Bool = fals
   if is_rescue { text.add(exception_line(saved.mounts)) }
   add_section(edit text, covered_section(mounts, culprits, hidden))
   if not is_rescue { add_section(edit text, root_note(mounts, culprits)) }
-  if query is some(place) { add_section(edit text, path_section(mounts, place)) }
+  if query is some(place) {
+    add_section(edit text, path_section(mounts, place))
+    if is_rescue {
+      add_section(edit text, steps_section(mounts, hidden, place, verdict))
+    }
+  }
+
   add_section(edit text, warning_section(saved.warnings))
   add_section(edit text, verdict_line(verdict, hidden_count, mounts.size))
   Report { text, verdict }
@@ -169,6 +175,32 @@ fn path_section(mounts: [Mount], place: Place) -> Text {
     invariant text == first_lines + beneath(mounts[earlier..at], place)
 
     if mount.place.contains(place) { text.add("  and not, beneath it, {described(mount)}\n") }
+  }
+
+  text
+}
+
+fn steps_section(mounts: [Mount], hidden: [Bool], place: Place, verdict: Verdict) -> Text {
+  claim result == steps_answer(mounts, hidden, place, verdict)
+
+  if verdict is :incomplete { return "No steps: the verdict is incomplete.\n" }
+  match rescue.plan(mounts, hidden, place) {
+    :nothing_hidden => "No steps: no hidden mount holds this path.\n"
+    :needs_root => "No steps: / would have to be unmounted.\n"
+    :get_back(target, steps) =>
+      "To get back {described(mounts[target])}, unmount in this order:\n{step_lines(mounts, steps)}"
+  }
+}
+
+fn step_lines(mounts: [Mount], steps: [Size]) -> Text {
+  claim result == steps.flat_map(step => step_entry(mounts, step))
+
+  var text = ""
+  for step in steps {
+    mount = mounts[step]
+    is_in_memory = mount.filesystem_type == "tmpfs" or mount.filesystem_type == "ramfs"
+    remark = if is_in_memory { ", whose files may be lost" } else { "" }
+    text.add("  {described(mount)}{remark}\n")
   }
 
   text

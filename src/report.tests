@@ -76,3 +76,10 @@ test "a culprit with a long source and type is named by its place and line" {
     .contains(" by /d ({source}, t, line 2)\n")
   expect report_text("a /d t o 0 0\n{source} /d tt o 0 0\n").contains(" by /d (line 2)\n")
 }
+
+test "a step is written in full, however long its source" {
+  source = "s".repeat(300)
+  saved = SavedTable.read("a /d t o 0 0\n{source} /d t o 0 0\n")
+  expect Report.of(saved, Place.parse("/d"), is_rescue: true).text
+    .contains("order:\n  /d ({source}, t, line 2)\n")
+}

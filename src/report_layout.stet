@@ -17,6 +17,13 @@ spec fn layout(
     + spaced(covered_entries(mounts, culprits, hidden, mounts.size))
     + spaced(if not is_rescue and blames_root(mounts, culprits) { moved_at_boot } else { "" })
     + spaced(if query is some(place) { path_answer(mounts, place) } else { "" })
+    + spaced(
+      if is_rescue and query is some(place) {
+        steps_answer(mounts, hidden, place, verdict)
+      } else {
+        ""
+      }
+    )
     + spaced(saved.warnings.flat_map(warning => warning_entry(warning)))
     + spaced(verdict_entry(verdict, hidden.count_of(true), mounts.size))
 }
@@ -85,6 +92,29 @@ spec fn beneath(mounts: [Mount], place: Place) -> [u8] {
   first = mounts.first() else return ""
   beneath(mounts[1..], place)
     + if first.place.contains(place) { "  and not, beneath it, " + label(first) + "\n" } else { "" }
+}
+
+spec fn steps_answer(mounts: [Mount], hidden: [Bool], place: Place, verdict: Verdict) -> [u8] {
+  if verdict is :incomplete { return "No steps: the verdict is incomplete.\n" }
+  match rescue.plan(mounts, hidden, place) {
+    :nothing_hidden => "No steps: no hidden mount holds this path.\n"
+    :needs_root => "No steps: / would have to be unmounted.\n"
+    :get_back(target, steps) => "To get back "
+      + label(mounts[target])
+      + ", unmount in this order:\n"
+      + steps.flat_map(step => step_entry(mounts, step))
+  }
+}
+
+spec fn step_entry(mounts: [Mount], step: Int) -> [u8] {
+  mount = mounts.get(step) else return ""
+  "  "
+    + label(mount)
+    + if mount.filesystem_type == "tmpfs" or mount.filesystem_type == "ramfs" {
+      ", whose files may be lost\n"
+    } else {
+      "\n"
+    }
 }
 
 spec fn warning_entry(warning: Warning) -> [u8] {

@@ -24,3 +24,24 @@ test is_first_hidden {
   "/a/b autofs direct; /a xfs rw; /a/b nfs rw"       => true
   "/a autofs direct; /a autofs rw; /a nfs rw"        => true
 }
+
+// Takes plain mounts by their mount points, and gives the target and then the steps.
+fn plan_of(points: Str, path: Str) -> Plan {
+  mounts = mounts_of(points.words().map(point => "{point} fs rw").join(";"))
+  place = Place.parse(path) else panic("the path isn't absolute")
+  plan(mounts, find_hidden(mounts, replay.find_culprits(mounts)), place)
+}
+
+test plan_of {
+  "/ /data", "/data"                               => :nothing_hidden
+  "/ /data /data", "/database"                     => :nothing_hidden
+  "/ /data/a /data", "/data"                       => :nothing_hidden
+  "/ /data /", "/data"                             => :needs_root
+  "/ /", "/home"                                   => :needs_root
+  "/ / /data /data", "/data"                       => :get_back(2, [3])
+  "/data /data /data", "/data"                     => :get_back(1, [2])
+  "/data /data /database /data/a", "/data/a"       => :get_back(0, [3, 1])
+  "/data /data/a /data /data/b", "/data"           => :get_back(0, [3, 2])
+  "/a/b/c /a/x /a/b /a/y /a/b/z /a /a/y", "/a/b/c" => :get_back(0, [6, 5, 4, 2])
+  "/a/b/c /a /a/b /a/y", "/a/b/c"                  => :get_back(0, [3, 2, 1])
+}

@@ -26,6 +26,12 @@ expect_text out 'Verdict: 1 of 3 mounts hidden.'
 expect_exit 1 "$PROGRAM" table /data/x/file
 expect_text out 'reaches /data (c, xfs, line 3)'
 
+# The program may only read TABLE, wherever that stands among the arguments.
+expect_exit 1 "$PROGRAM" --rescue table /data/x/file
+expect_text out 'To get back /data/x (a, ext4, line 1), unmount in this order:'
+expect_exit 1 "$PROGRAM" table /data/x/file --rescue
+expect_text out 'To get back /data/x (a, ext4, line 1), unmount in this order:'
+
 # A path needn't be UTF-8.
 printf 'a /caf\351 ext4 rw 0 0\n' > latin1
 expect_exit 0 "$PROGRAM" latin1 "$(printf '/caf\351/menu')"
@@ -45,3 +51,5 @@ expect_text err 'buried-mounts: '
 
 expect_exit 0 "$PROGRAM" --help
 expect_text out usage
+expect_text out --rescue
+expect_text out "A table can't show busy mounts or propagation"

@@ -77,6 +77,19 @@ pub fn is_at_or_above(outer: [Name], inner: [Name]) -> Bool {
   inner.first_items(outer.size) == outer
 }
 
+// Follows a path a name at a time, as the kernel does, crossing each mount that's attached where it
+// stands. A mount is attached to its parent, which is none for the bare directory tree.
+pub fn walk(points: [Names], parents: [Size?], path: [Name]) -> Size? {
+  var current: Size? = none
+  for depth in 0..=path.size {
+    for at, parent in parents {
+      if parent == current and points[at] == path[..depth] { current = at }
+    }
+  }
+
+  current
+}
+
 fn Line.text(self) -> Text {
   @kind.text
     .replace("POINT", spelled(@point))

@@ -1,4 +1,4 @@
-import ./model { Name, Names, is_at_or_above, spelled }
+import ./model { Names, is_at_or_above, spelled, walk }
 
 fn mounts_at(paths: [Text]) -> List<Mount> {
   List.filled_by(paths.size, at => Mount {
@@ -59,19 +59,6 @@ test reached {
   "/ /data/a /data /data/a", "/data/a" => 3
   "/data", "/home"                     => none
   "", "/"                              => none
-}
-
-// Follows a path a name at a time, as the kernel does, crossing each mount that's attached where it
-// stands. A mount is attached to its parent, which is none for the bare directory tree.
-fn walk(points: [Names], parents: [Size?], path: [Name]) -> Size? {
-  var current: Size? = none
-  for depth in 0..=path.size {
-    for at, parent in parents {
-      if parent == current and points[at] == path[..depth] { current = at }
-    }
-  }
-
-  current
 }
 
 test "what's reached and what's hidden match a walk down the tree of mounts" (

@@ -1,3 +1,4 @@
+import ./model { Name, Names, Spot, spelled, walk }
 import ./saved_table { SavedTable }
 
 // Takes a mount point, a type and options for each line, with semicolons between the lines.
@@ -44,4 +45,67 @@ test plan_of {
   "/data /data/a /data /data/b", "/data"           => :get_back(0, [3, 2])
   "/a/b/c /a/x /a/b /a/y /a/b/z /a /a/y", "/a/b/c" => :get_back(0, [6, 5, 4, 2])
   "/a/b/c /a /a/b /a/y", "/a/b/c"                  => :get_back(0, [3, 2, 1])
+}
+
+// Unmounts `steps` as the kernel would, and gives the mount that `path` then reaches. Gives none if
+// a step isn't on top at its place, or still has a mount attached to it.
+fn follow(points: [Names], steps: [Size], path: [Name]) -> Size? {
+  var parents = List<Size?>()
+  for point in points { parents.push(walk(points, parents, point)) }
+
+  for step in steps {
+    if walk(points, parents, points[step]) != step or parents.has(some(step)) { return none }
+    parents[step] = step  // No walk gets to a mount that's only attached to itself.
+  }
+
+  walk(points, parents, path)
+}
+
+// Each mount is at a spot, and may be a trigger. Returns whether there were steps to try.
+fn expect_steps_work(made: [(Spot, Bool)], path: Names) -> Bool {
+  points = made.map(((spot, _)) => spot.names())
+  mounts = List.filled_by(made.size, at => Mount {
+    line_number: at + 1,
+    source: [],
+    place: Place.parse(spelled(points[at])) else panic("the path isn't absolute"),
+    filesystem_type: if made[at].1 { "autofs" } else { "fs" },
+    is_trigger: made[at].1,
+  })
+
+  place = Place.parse(spelled(path)) else panic("the path isn't absolute")
+  hidden = find_hidden(mounts, replay.find_culprits(mounts))
+  :get_back(target, steps) = plan(mounts, hidden, place) else return false
+
+  expect follow(points, steps, path) == target
+  for skipped in steps {
+    expect follow(points, steps.filter(step => step != skipped), path) != target
+  }
+
+  true
+}
+
+test "the steps work on a tree of mounts, and none can be skipped" (
+  made: List<(Spot, Bool)>,
+  spot: Spot,
+) {
+  _ = expect_steps_work(made, spot.names())
+
+  // A late mount on / rules out all steps, so also try the rest without those.
+  _ = expect_steps_work(made.filter(((at, _)) => at is not :root), spot.names())
+}
+
+test "so do the steps for every four mounts in and around /data" {
+  choices = [Spot.data, :data_old, :data_old_old, :data_data].flat_map(spot => [
+    (spot, false),
+    (spot, true),
+  ])
+  var plan_count = 0
+  for number in 0..choices.size.pow(4) {
+    made = List.filled_by(4, at => choices[number / choices.size.pow(at) % choices.size])
+    for spot in Spot.all {
+      if expect_steps_work(made, spot.names()) { plan_count += 1 }
+    }
+  }
+
+  expect plan_count > 1000
 }

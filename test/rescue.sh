@@ -1,0 +1,34 @@
+#!/bin/sh
+# Checks that $PROGRAM takes about as long with --rescue as without, on tables of 100,000 mounts.
+set -eu
+
+# Runs the program, saves its report in the file out, and prints the milliseconds that it took.
+time_run() {
+  start=$(date +%s%N)
+  timeout 60 "$PROGRAM" "$@" > out || [ $? = 1 ]
+  echo $((($(date +%s%N) - start) / 1000000))
+}
+
+# Gets /data/photos back from under the mounts that the awk statement $2 prints for each i. There
+# have to be $1 steps.
+check() {
+  awk 'function mount(place) { print "tmpfs " place " tmpfs rw 0 0" }
+    BEGIN { mount("/data/photos"); for (i = 1; i < 100000; i++) { '"$2"' } }' > table
+  plain=$(time_run table /data/photos)
+  rescue=$(time_run --rescue table /data/photos)
+  steps=$(grep -c ', whose files may be lost$' out || true)
+  if [ "$steps" != "$1" ] || [ "$rescue" -gt $((3 * plain + 1000)) ]; then
+    echo "$2: $steps steps took $rescue ms, and the plain report $plain ms"
+    exit 1
+  fi
+}
+
+# One cover with all the rest inside it, and then a pile of covers that hide each other.
+check 99999 'mount(i == 1 ? "/data" : "/data/" i)'
+check 99999 'mount("/data")'
+
+# Many covers, and many mounts that are inside none of them.
+check 50000 'mount(i <= 50000 ? "/data" : "/database/" i)'
+
+# The root comes last, so every other mount is moved.
+check 99998 'mount(i == 1 ? "/data" : i < 99999 ? "/data/" i : "/")'

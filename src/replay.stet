@@ -9,7 +9,7 @@ pub data Mount {
   place: Place,
   filesystem_type: List<u8>,
   is_trigger: Bool = false,  // An automounter mounts a filesystem right on top of it, on demand.
-}
+} where not is_trigger or filesystem_type == "autofs"
 
 // The culprit is the first later mount at the same place or higher up, if there is one.
 pub spec fn is_culprit(mounts: [Mount], at: Int, culprit: Size?) -> Bool {

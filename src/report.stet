@@ -36,9 +36,14 @@ pub fn Report.of(saved: SavedTable, query: Place? = none, is_rescue: Bool = fals
   spec made = if is_rescue { boot.in_boot_order(saved.mounts) } else { saved.mounts }
   claim result.text.starts_with(opening)
   claim (result.verdict is :incomplete) == (saved.warnings.size > 0 or saved.mounts.size == 0)
-  claim if result.verdict is not :incomplete {
-    (result.verdict is :all_visible) == every at in 0..made.size {
-      not hidden_in(made, replay.find_culprits(made), is_rescue)[at]
+  claim if result.verdict is not :incomplete and not is_rescue {
+    (result.verdict is :all_visible)
+      == every at in 0..saved.mounts.size { replay.is_culprit(saved.mounts, at, none) }
+  }
+
+  claim if result.verdict is not :incomplete and is_rescue {
+    (result.verdict is :all_visible) == every at, culprit in replay.find_culprits(made) {
+      if culprit is some(by) { rescue.is_expected_cover(made[at], made[by]) }
     }
   }
 
@@ -48,12 +53,7 @@ pub fn Report.of(saved: SavedTable, query: Place? = none, is_rescue: Bool = fals
 
   mounts: [Mount] = if is_rescue { boot.in_boot_order(saved.mounts)[..] } else { saved.mounts }
   culprits = replay.find_culprits(mounts)
-  hidden = if is_rescue {
-    rescue.find_hidden(mounts, culprits)
-  } else {
-    culprits.map(culprit => culprit is not none)
-  }
-
+  hidden = find_hidden(mounts, culprits, is_rescue)
   hidden_count = hidden.count(is_hidden => is_hidden)
   verdict: Verdict = if not saved.is_complete() {
     :incomplete
@@ -109,6 +109,14 @@ pub proof fn no_flaw_goes_unreported(saved: SavedTable, query: Place?, at: Size)
   entry = "Warning: line {saved.warnings[at].line_number} "
   warning_entry_is_listed(saved.warnings, at, entry)
   sections_are_in_layout(saved, saved.mounts, culprits, query, false, :incomplete, entry)
+}
+
+fn find_hidden(mounts: [Mount], culprits: [Size?], is_rescue: Bool) -> List<Bool> {
+  proved require rescue.are_culprits(mounts, culprits)
+  claim result == hidden_in(mounts, culprits, is_rescue)
+
+  if is_rescue { return rescue.find_hidden(mounts, culprits) }
+  culprits.map(culprit => culprit is not none)
 }
 
 fn add_section(edit text: Text, section: Str) {

@@ -100,7 +100,7 @@ spec fn steps_answer(mounts: [Mount], hidden: [Bool], place: Place, verdict: Ver
     :nothing_hidden => "No steps: no hidden mount holds this path.\n"
     :needs_root => "No steps: / would have to be unmounted.\n"
     :get_back(target, steps) => "To get back "
-      + label(mounts[target])
+      + (if mounts.get(target) is some(mount) { label(mount) } else { "" })
       + ", unmount in this order:\n"
       + steps.flat_map(step => step_entry(mounts, step))
   }

@@ -98,17 +98,52 @@ pub proof fn no_buried_mount_goes_unreported(
   covered_entry_is_listed(saved.mounts, culprits, hidden, saved.mounts.size, at, entry)
 }
 
-// And of each line that has a flaw, and that the verdict is incomplete for it.
-pub proof fn no_flaw_goes_unreported(saved: SavedTable, query: Place?, at: Size) {
-  require at < saved.warnings.size
-  claim Report.of(saved, query).text.bytes
-    .contains("Warning: line {saved.warnings[at].line_number} ")
-  claim Report.of(saved, query).text.contains("Verdict: INCOMPLETE")
+// In a rescue too, by boot order. Unless the cover is of an expected kind, the mount is called
+// hidden, and the exit code isn't 0.
+pub proof fn no_cover_goes_unreported_in_rescue(
+  saved: SavedTable,
+  query: Place?,
+  at: Size,
+  later: Size,
+) {
+  claim if boot.in_boot_order(saved.mounts) returns made
+      and at < later < made.size
+      and made[later].place.contains(made[at].place)
+      and replay.find_culprits(made) returns culprits
+      and Report.of(saved, query, true) returns report {
+    culprits[at] is some(by)
+      and if rescue.is_expected_cover(made[at], made[by]) {
+        report.text.bytes.contains("Expected: " + label(made[at]))
+      } else {
+        report.text.bytes.contains("Hidden: " + label(made[at])) and report.verdict.exit_code != 0
+      }
+  }
 
-  culprits = replay.find_culprits(saved.mounts)
+  if boot.in_boot_order(saved.mounts) returns made
+      and at < later < made.size
+      and made[later].place.contains(made[at].place)
+      and replay.find_culprits(made) returns culprits
+      and Report.of(saved, query, true) returns report {
+    prove replay.is_culprit(made, at, culprits[at]) and not replay.is_culprit(made, at, none)
+    hidden = hidden_in(made, culprits, true)
+    entry = (if hidden[at] { "Hidden: " } else { "Expected: " }) + label(made[at])
+    covered_entry_is_listed(made, culprits, hidden, made.size, at, entry)
+    sections_are_in_layout(saved, made, culprits, query, true, report.verdict, entry)
+  }
+}
+
+// And of each line that has a flaw, and that the verdict is incomplete for it.
+pub proof fn no_flaw_goes_unreported(saved: SavedTable, query: Place?, is_rescue: Bool, at: Size) {
+  require at < saved.warnings.size
+  claim Report.of(saved, query, is_rescue).text.bytes
+    .contains("Warning: line {saved.warnings[at].line_number} ")
+  claim Report.of(saved, query, is_rescue).text.contains("Verdict: INCOMPLETE")
+
+  made = if is_rescue { boot.in_boot_order(saved.mounts) } else { saved.mounts }
+  culprits = replay.find_culprits(made)
   entry = "Warning: line {saved.warnings[at].line_number} "
   warning_entry_is_listed(saved.warnings, at, entry)
-  sections_are_in_layout(saved, saved.mounts, culprits, query, false, :incomplete, entry)
+  sections_are_in_layout(saved, made, culprits, query, is_rescue, :incomplete, entry)
 }
 
 fn find_hidden(mounts: [Mount], culprits: [Size?], is_rescue: Bool) -> List<Bool> {

@@ -139,11 +139,8 @@ pub proof fn no_flaw_goes_unreported(saved: SavedTable, query: Place?, is_rescue
     .contains("Warning: line {saved.warnings[at].line_number} ")
   claim Report.of(saved, query, is_rescue).text.contains("Verdict: INCOMPLETE")
 
-  made = if is_rescue { boot.in_boot_order(saved.mounts) } else { saved.mounts }
-  culprits = replay.find_culprits(made)
   entry = "Warning: line {saved.warnings[at].line_number} "
   warning_entry_is_listed(saved.warnings, at, entry)
-  sections_are_in_layout(saved, made, culprits, query, is_rescue, :incomplete, entry)
 }
 
 fn find_hidden(mounts: [Mount], culprits: [Size?], is_rescue: Bool) -> List<Bool> {

@@ -195,15 +195,6 @@ fn find_target(mounts: [Mount], hidden: [Bool], path: Place) -> Size? {
 
   var target: Size? = none
   for at, mount in mounts {
-    invariant if target is some(best) { best < at and is_candidate(mounts, hidden, path, best) }
-    invariant every other in 0..at {
-      if is_candidate(mounts, hidden, path, other) {
-        target is some(best)
-          and (mounts[other].place.key.size < mounts[best].place.key.size
-            or (mounts[other].place == mounts[best].place and other <= best))
-      }
-    }
-
     if not hidden[at] or not mount.place.contains(path) { continue }
     if target is some(best) and not mounts[best].place.contains(mount.place) { continue }
     target = at

@@ -1,0 +1,136 @@
+// What a rescue has to do, for the claims in rescue.stet. None of this runs.
+part of rescue
+
+// The only two kinds of cover that are ever expected.
+pub spec fn is_expected_cover(mount: Mount, culprit: Mount) -> Bool {
+  (mount.filesystem_type == "rootfs" and mount.place.key == "/")
+    or (mount.is_trigger and culprit.place == mount.place and culprit.filesystem_type != "autofs")
+}
+
+pub spec fn are_culprits(mounts: [Mount], culprits: [Size?]) -> Bool {
+  culprits.size == mounts.size
+    and every at, culprit in culprits { replay.is_culprit(mounts, at, culprit) }
+}
+
+pub spec fn are_hidden(mounts: [Mount], culprits: [Size?], hidden: [Bool]) -> Bool {
+  hidden.size == mounts.size and culprits.size == mounts.size and every at, mount in mounts {
+    hidden[at]
+      == (culprits[at] is some(by)
+        and by < mounts.size
+        and not is_expected_cover(mount, mounts[by]))
+  }
+}
+
+// Whether `at` is a hidden mount that holds `path`.
+spec fn is_candidate(mounts: [Mount], hidden: [Bool], path: Place, at: Int) -> Bool {
+  0 <= at < mounts.size and hidden.get(at) == true and mounts[at].place.contains(path)
+}
+
+// The mount to get back is the candidate that's closest to `path`, and the latest on a tie.
+spec fn is_target(mounts: [Mount], hidden: [Bool], path: Place, target: Int) -> Bool {
+  is_candidate(mounts, hidden, path, target) and every other in 0..mounts.size {
+    if is_candidate(mounts, hidden, path, other) {
+      mounts[other].place.key.size < mounts[target].place.key.size
+        or (mounts[other].place == mounts[target].place and other <= target)
+    }
+  }
+}
+
+// A step is a later mount at or above the target, or one that was then made at or inside that.
+spec fn is_step(mounts: [Mount], target: Int, at: Int) -> Bool {
+  0 <= target < at < mounts.size and any cover in target + 1..=at {
+    mounts[cover].place.contains(mounts[target].place)
+      and mounts[cover].place.contains(mounts[at].place)
+  }
+}
+
+// Every step is listed once, latest first.
+spec fn are_steps(mounts: [Mount], target: Int, steps: [Size]) -> Bool {
+  (every step in steps { is_step(mounts, target, step) })
+    and (every at in 0..mounts.size {
+      if is_step(mounts, target, at) {
+        any step in steps { step == at }
+      }
+    })
+    and every turn, step in steps {
+      every sooner in 0..turn { steps[sooner] > step }
+    }
+}
+
+// What the operator relies on, in terms of the mounts that are left and not of how steps are
+// chosen.
+pub proof fn steps_get_the_mount_back(
+  mounts: [Mount],
+  culprits: [Size?],
+  hidden: [Bool],
+  path: Place,
+) {
+  require are_culprits(mounts, culprits), are_hidden(mounts, culprits, hidden)
+
+  // When a step's turn comes, it's still mounted, and nothing is left on top of it or inside it.
+  claim if plan(mounts, hidden, path) returns :get_back(_, steps) {
+    every turn, step in steps {
+      step < mounts.size and is_left(steps[..turn], step) and every later in step + 1..mounts.size {
+        if is_left(steps[..turn], later) {
+          not mounts[later].place.contains(mounts[step].place)
+            and not mounts[step].place.contains(mounts[later].place)
+        }
+      }
+    }
+  }
+
+  // Afterwards the path reaches the target, which is the last mount left that holds it.
+  claim if plan(mounts, hidden, path) returns :get_back(target, steps) {
+    is_left(steps, target)
+      and mounts[target].place.contains(path)
+      and every later in target + 1..mounts.size {
+        if is_left(steps, later) { not mounts[later].place.contains(path) }
+      }
+  }
+
+  // No step is needless: it would keep the path from the target, or it's attached to another step.
+  claim if plan(mounts, hidden, path) returns :get_back(target, steps) {
+    every step in steps {
+      (step > target and mounts[step].place.contains(path))
+        or any parent in steps { is_attached(mounts, step, parent) }
+    }
+  }
+
+  if plan(mounts, hidden, path) returns :get_back(target, steps) {
+    prove every turn, step in steps {
+      every later in step + 1..mounts.size {
+        if mounts[later].place.contains(mounts[step].place)
+            or mounts[step].place.contains(mounts[later].place) {
+          not is_left(steps[..turn], later)
+        }
+      }
+    } by {
+      overlap_is_step(mounts, target, step, later)
+    }
+
+    prove every later in target + 1..mounts.size {
+      if mounts[later].place.contains(path) { is_step(mounts, target, later) }
+    } by {
+      holder_is_step(mounts, culprits, hidden, path, target, later)
+    }
+
+    prove every step in steps {
+      mounts[step].place.contains(mounts[target].place) or any parent in 0..step {
+        is_step(mounts, target, parent) and is_attached(mounts, step, parent)
+      }
+    } by {
+      step_is_needed(mounts, target, step)
+    }
+  }
+}
+
+spec fn is_left(unmounted: [Size], at: Int) -> Bool {
+  every step in unmounted { step != at }
+}
+
+// A mount is attached to the one that its place reached when it was made.
+spec fn is_attached(mounts: [Mount], at: Int, parent: Int) -> Bool {
+  0 <= parent < at < mounts.size
+    and mounts[parent].place.contains(mounts[at].place)
+    and every other in parent + 1..at { not mounts[other].place.contains(mounts[at].place) }
+}

@@ -1,13 +1,13 @@
 # Find the Buried Mounts
 
-Replays a saved mount table, and shows which filesystems are hidden under later mounts and which mount covers each. Given a path, it also tells which filesystem someone would reach there. It takes line order as mount order.
+Replays a saved mount table, and shows which filesystems are hidden under later mounts and which mount covers each. Given a path, it also tells which filesystem someone would reach there. It takes line order as mount order. With `--rescue`, it allows for how a real machine boots, and says what to unmount to get a buried directory back.
 
 The GNU C library's `getmntent_r` parses each line, in a sandbox. All the checks and decisions are in Stet.
 
 ## Running it
 It needs Linux, glibc and a C compiler. `stet build` writes tmp/main, and the folder tmp/main.foreign that has to stay beside it.
 
-    tmp/main TABLE [PATH]
+    tmp/main [--rescue] TABLE [PATH]
 
 TABLE is a copy of /proc/mounts or /etc/mtab, or `-` for standard input. PATH is an absolute path on the machine that the table came from.
 
@@ -35,6 +35,37 @@ TABLE is a copy of /proc/mounts or /etc/mtab, or `-` for standard input. PATH is
 | 2 | The command line is wrong, the table can't be read, or the report can't be written |
 | 3 | The verdict is incomplete, whether or not hidden mounts were found |
 
+## Rescuing a buried directory
+A healthy machine's table lists /proc, /sys, /dev and /run before /, and keeps each automount's trigger under its filesystem, so a plain run calls them all hidden. `--rescue`, before or after TABLE and PATH, changes three things.
+
+- **Boot order.** The root is the first replayed mount on / whose type isn't `rootfs`. Mounts listed before it, except those on /, count as made just after it, in their own order. Without a root, line order stands. Line numbers stay the table's.
+- **Expected covers.** Two kinds of covered mount are listed as `Expected:`, and don't count as hidden for the verdict or the exit code. One is a `rootfs` on /. The other is an `autofs` with the option `direct` or `offset`, whose culprit is at the same place and isn't `autofs`.
+- **Steps.** With PATH, it picks the hidden mount at or above PATH that's closest to it, and the latest on a tie. It lists what to unmount to get that back, and warns of each `tmpfs` or `ramfs`, whose files may be lost. It gives no steps if the verdict is incomplete, if no hidden mount holds PATH, or if / would have to be unmounted.
+
+For example:
+
+    $ tmp/main --rescue samples/real-machine.mounts /data/photos
+    This report takes line order as mount order.
+    Exception: mounts listed before the root (line 3) are taken as moved onto it at boot.
+
+    Expected: /boot (systemd-1, autofs, line 4)
+      covered at the same place by /boot (/dev/sda2, vfat, line 5)
+    Hidden: /data/photos (/dev/sdb1, ext4, line 6)
+      covered higher up by /data (/dev/sdd1, xfs, line 7)
+
+    Path: /data/photos, if it crosses no symbolic link
+      reaches /data (/dev/sdd1, xfs, line 7)
+      and not, beneath it, /data/photos (/dev/sdb1, ext4, line 6)
+      and not, beneath it, / (/dev/sda1, ext4, line 3)
+
+    To get back /data/photos (/dev/sdb1, ext4, line 6), unmount in this order:
+      /data/cache (tmpfs, tmpfs, line 8), whose files may be lost
+      /data (/dev/sdd1, xfs, line 7)
+
+    Verdict: 1 of 8 mounts hidden.
+
+The program itself unmounts nothing. **A table can't show busy mounts or propagation,** so a step may fail because its filesystem is in use, or may also unmount something elsewhere.
+
 ## What's proved
 The proofs run from the bytes of the table to the printed report and the exit code, apart from the step that C takes. They're about runs that finish: nothing proves that the program can't panic or run out of memory.
 
@@ -45,34 +76,43 @@ Reading the table:
 Of the fields that C returns for a line:
 - The line is replayed exactly when its mount point is absolute, a type that doesn't start with `/` follows it, and nothing but up to two numbers follows its options. So a mount point at which the line stops is never blamed.
 - It passes without a warning exactly when it's replayed, has options, and ends in both numbers. A warning names a flaw that the line has.
-- Its mount has that source, mount point and type, and the line's number.
+- Its mount has that source, mount point and type, and the line's number. It's taken for an automount's trigger exactly when its type is `autofs` and `direct` or `offset` is a whole option.
 
 Of a mount point or a PATH:
 - It stands for the place that it names, once `.`, `..` and extra slashes are resolved by spelling. One that has none of those is kept byte for byte.
 - One place is at or above another exactly when its whole names begin the other's, so /data is never blamed for /database, and no mount is blamed on one inside it.
 
 Of the mounts that were read:
-- One is found hidden exactly when a later one is at the same place or higher up, and the first of those is the culprit.
-- A path reaches a mount whenever one holds it. That mount isn't hidden, and no visible one is closer to the path.
+- One is found covered exactly when a later one is at the same place or higher up, and the first of those is the culprit. Without `--rescue`, later means on a later line, and every covered mount is hidden.
+- A path reaches a mount whenever one holds it. That mount isn't covered, and no visible one is closer to the path.
+
+With `--rescue`:
+- The mounts are replayed in boot order as it's given above, and none is lost or made up. The exception line appears exactly when a mount off / is listed before the root.
+- Every mount that a later one covers in boot order is listed. It's expected if it's of the two kinds above, and otherwise hidden.
+- The mount to get back is the closest hidden one that holds PATH, and the latest on a tie. Steps are given unless one of the three reasons above applies.
+- Going by the table, each step names the mount then on top at its place, with nothing still mounted inside it. Afterwards PATH reaches the promised mount.
+- No step is needless: it would keep PATH from that mount, or it's mounted on another step.
 
 Of the report:
-- It opens with the sentence on line order. Whatever the verdict, it lists every hidden mount with its culprit and their line numbers, what PATH reaches, and every warning. It holds nothing but what src/report_layout.stet sets out.
+- It opens with the sentence on line order. Whatever the verdict, it lists every covered mount with its culprit and their line numbers, what PATH reaches, and every warning. It holds nothing but what src/report_layout.stet sets out.
 - The verdict is incomplete exactly when there's a warning or no mount was read. Otherwise it's "all visible" exactly when no mount is hidden.
-- A command line that's accepted always leads to a run, on the TABLE and PATH that were parsed from it.
+- A command line that's accepted always leads to a run, on the TABLE, PATH and `--rescue` that were parsed from it.
 - If the table is read and the report is written, what's printed is the report on that table, and the exit code is 0, 1 or 3 as its verdict says. If either fails, the code is 2.
 
 ## What's only tested
 - **The C code and glibc's parsing.** The proofs allow any fields that fit in the line, so only tests show that they're the line's own, with escapes such as `\040` decoded.
 - **Telling a comment from a mount whose source starts with `#`,** which gets a warning.
-- **The command line:** how it's parsed into TABLE and PATH, and that a wrong one exits with 2.
+- **The command line:** how it's parsed into TABLE, PATH and `--rescue`, and that a wrong one exits with 2.
 - **Some wording:** the sentence for each flaw, and the note on `/`. When they appear is proved.
 - **That no field can put a control character in the report.** Which bytes are written in octal is proved, but not the digits.
-- **Speed,** on tables of 200,000 lines, on mount points 500,000 names deep, and on thousands of different depths. So is the report's size, when a field is very long.
+- **Speed,** on tables of 200,000 lines, on mount points 500,000 names deep, and on thousands of different depths. So is the report's size, when a field is very long, and that `--rescue` takes about as long as a plain run on 100,000 mounts.
 
-The whole output and the exit code are also compared with a plain model, on generated tables with and without damaged lines. The replay is compared with a model that walks a tree of mounts as the kernel does.
+The whole output and the exit code are also compared with a plain model, on generated tables with and without damaged lines, and with and without `--rescue`. The replay is compared with a model that walks a tree of mounts as the kernel does, and the steps are followed on that model. No test unmounts anything on a real kernel.
 
 ## What's checked at run time
 It's checked on every call that the fields from C are no longer, in all, than their line.
 
 ## What can't be noticed
 A copy that was cut exactly between two lines looks whole. So does one that lost a stretch of bytes, if what's left still has the shape of a whole line.
+
+A mount point that may have been cut short is never blamed, with one limit: a cut line with a bare space, such as `a /data old ext4`, can be blamed, under an incomplete verdict. It reads as a mount on /data that was cut in its options.

@@ -1,7 +1,7 @@
 # Notes
 
 ## Open questions about the spec
-None.
+- Is it right that repeats keep separate lines where sharing one would break rule 7? The ticket on counting repeats has them all share a line, which is unmounted "so many times in a row". But after mounts on /data, /data/cache and /data again, the second unmount of /data would find /data/cache still inside it. And after shares A, B and A on /data, it would take B. I kept rule 7, so a script that mounts /data and then /data/a on each try still gets a line for each mount.
 
 ## Rules that must always hold
 1. Without `--rescue`, a mount is called hidden exactly when a later line mounts something at the same place or higher up, and the first such line is named as the culprit.
@@ -10,9 +10,11 @@ None.
 4. If a line may have been cut short or lacks a mount point, I'm told that the verdict is incomplete. No entry is dropped silently.
 5. A mount point that may have been cut short is never blamed for anything, even if its line runs into the next. The limit is that a cut line with a bare space, such as `a /data old ext4`, can be blamed, under an incomplete verdict.
 6. Every report says that it takes line order as mount order.
-7. If I follow the steps of `--rescue` in order, each names the mount then on top at its place, with nothing still mounted inside it. Afterwards PATH reaches the mount that I was promised. No step is needless.
+7. If I follow the steps of `--rescue` in order, taking those of a shared line in a row, each names the mount then on top at its place, with nothing still mounted inside it. Afterwards PATH reaches the mount that I was promised. No step is needless.
 8. With `--rescue`, every mount that a later one covers in boot order is listed, as hidden or as expected, and the first such one is named as the culprit. Only two kinds are ever expected: a `rootfs` on /, and an `autofs` with `direct` or `offset` as a whole option, whose culprit is at the same place and isn't `autofs`.
 9. Without `--rescue`, no report or exit code has anything of boot order, expected covers or steps.
+10. Each step belongs to exactly one line, and a line's count is the number that belong to it. A mount that isn't a step is never counted.
+11. Steps that differ in place, source or type never share a line.
 
 ## Other rules
 - When several later mounts cover one, the first is the culprit, since the mount went out of sight then. If the culprit was covered in turn, the report says "itself hidden by", even where that cover is expected.
@@ -38,5 +40,8 @@ With `--rescue`:
 - An expected mount counts among the verdict's mounts, but isn't hidden for the verdict, the exit code or choosing what to get back.
 - A whole option is all that stands between two commas, so `indirect` and `direct=1` aren't `direct`. Types and options are compared byte for byte.
 - The mount to get back is the hidden one at or above PATH that's closest to it, and the latest on a tie. That's so even if PATH now reaches a visible mount that's closer.
-- The steps are every later mount at or above its place, and every mount made after one of those, at or inside that one's place. Each is listed once, in full, latest first. A `tmpfs` or `ramfs` gets the remark that its files may be lost.
+- The steps are every later mount at or above its place, and every mount made after one of those, at or inside that one's place. They go latest first, except that a repeat moves up to the line that it shares.
+- Steps are repeats if they have the same place, source and type, whatever their options. Sources and types are compared byte for byte, once glibc has decoded them.
+- Two repeats share a line unless a different step was mounted between them, at their place, above it or inside it. That step has to be unmounted between them, by rule 7. The repeats on each side of it still share a line.
+- A line writes its first step in full. A shared one adds the count, with commas from 1,000, and the table's line for its last step. A `tmpfs` or `ramfs` gets the remark that its files may be lost, once, at the end.
 - There are no steps if the verdict is incomplete, if no hidden mount holds PATH, or if / would have to be unmounted. The report gives the first of those reasons that applies.

@@ -47,17 +47,18 @@ const root_note = """
 
   """
 
-// What a line has for its type and options.
-pub table Filesystem | type_name: Str | options: Str {
-  plain              | "fs"           | "rw"
-  rootfs             | "rootfs"       | "rw"
-  direct             | "autofs"       | "rw,direct,fd=7"
-  offset             | "autofs"       | "offset"
-  indirect           | "autofs"       | "rw,indirect"
-  tmpfs              | "tmpfs"        | "rw"
-  ramfs              | "ramfs"        | "rw"
-  devtmpfs           | "devtmpfs"     | "rw"
-  not_autofs         | "fuse"         | "direct"
+// What a line has for its source, type and options.
+pub table Filesystem | source: Str | type_name: Str | options: Str {
+  plain              | "dev"       | "fs"           | "rw"
+  spare              | "spare"     | "fs"           | "rw"
+  rootfs             | "dev"       | "rootfs"       | "rw"
+  direct             | "dev"       | "autofs"       | "rw,direct,fd=7"
+  offset             | "dev"       | "autofs"       | "offset"
+  indirect           | "dev"       | "autofs"       | "rw,indirect"
+  tmpfs              | "dev"       | "tmpfs"        | "rw"
+  ramfs              | "dev"       | "ramfs"        | "rw"
+  devtmpfs           | "dev"       | "devtmpfs"     | "rw"
+  not_autofs         | "dev"       | "fuse"         | "direct"
 }
 
 pub data Line { kind: Kind, point: Names, filesystem: Filesystem = :plain }
@@ -65,6 +66,7 @@ pub data MadeUpTable { lines: List<Line>, uses_crlf: Bool = false, lacks_last_en
 
 data Mounted {
   line_number: Int,
+  source: Text,
   point: Names,
   type_name: Text,
   is_trigger: Bool,
@@ -92,6 +94,7 @@ pub fn walk(points: [Names], parents: [Size?], path: [Name]) -> Size? {
 
 fn Line.text(self) -> Text {
   @kind.text
+    .replace("dev", @filesystem.source)
     .replace("POINT", spelled(@point))
     .replace(" fs", " {@filesystem.type_name}")
     .replace(" rw", " {@filesystem.options}")
@@ -109,6 +112,7 @@ fn MadeUpTable.listed(self) -> List<Mounted> {
     if line.kind.is_replayed {
       mounts.push(Mounted {
         line_number: at + 1,
+        source: line.filesystem.source,
         point: line.point,
         type_name: line.filesystem.type_name,
         is_trigger: line.filesystem is :direct | :offset and line.kind is not :no_options,
@@ -172,7 +176,9 @@ fn MadeUpTable.warnings(self) -> Text {
   text
 }
 
-fn Mounted.label(self) -> Text { "{spelled(@point)} (dev, {@type_name}, line {@line_number})" }
+fn Mounted.label(self) -> Text {
+  "{spelled(@point)} ({@source}, {@type_name}, line {@line_number})"
+}
 
 fn is_expected(mount: Mounted, culprit: Mounted) -> Bool {
   if mount.type_name == "rootfs" { return mount.point.is_empty() }
@@ -192,6 +198,26 @@ fn path_answer(mounts: [Mounted], path: [Name]) -> Text {
   text
 }
 
+// Takes the steps in the order that they're unmounted. Each joins the first line of its repeats,
+// unless it would then go before a step at, above or inside its place.
+fn shared_lines(steps: [Mounted]) -> List<List<Mounted>> {
+  var lines = List<List<Mounted>>()
+  for step in steps {
+    joined = List.filled_by(lines.size, at => at).first_where(at => {
+      first = lines[at][0]
+      (first.point, first.source, first.type_name) == (step.point, step.source, step.type_name)
+        and not lines[at + 1..].any(
+          line => is_at_or_above(line[0].point, step.point)
+            or is_at_or_above(step.point, line[0].point)
+        )
+    })
+
+    if joined is some(at) { lines[at].push(step) } else { lines.push([step]) }
+  }
+
+  lines
+}
+
 // `hidden` has the positions of the hidden mounts.
 fn steps_answer(mounts: [Mounted], hidden: [Size], path: [Name]) -> Text {
   target = hidden
@@ -206,9 +232,12 @@ fn steps_answer(mounts: [Mounted], hidden: [Size], path: [Name]) -> Text {
 
   if steps.any(step => step.point.is_empty()) { return "No steps: / would have to be unmounted.\n" }
   var text = "To get back {mounts[target].label()}, unmount in this order:\n"
-  for step in reverse steps {
+  for line in shared_lines(steps.reversed()) {
+    step = line[0]
+    ending = line[line.size - 1].line_number
+    count = if line.size > 1 { ", {line.size} times, ending with line {ending}" } else { "" }
     remark = if step.type_name is "tmpfs" | "ramfs" { ", whose files may be lost" } else { "" }
-    text.add("  {step.label()}{remark}\n")
+    text.add("  {step.label()}{count}{remark}\n")
   }
 
   text

@@ -3,6 +3,7 @@ part report_layout, proofs/report
 
 import ./boot
 import ./places { Place }
+import ./repeats { Batch }
 import ./replay { Mount }
 import ./rescue
 import ./saved_table { SavedTable, Warning }
@@ -70,7 +71,7 @@ pub fn Report.of(saved: SavedTable, query: Place? = none, is_rescue: Bool = fals
   if query is some(place) {
     add_section(edit text, path_section(mounts, place))
     if is_rescue {
-      add_section(edit text, steps_section(mounts, hidden, place, verdict))
+      add_section(edit text, steps_section(mounts, culprits, hidden, place, verdict))
     }
   }
 
@@ -220,27 +221,40 @@ fn path_section(mounts: [Mount], place: Place) -> Text {
   text
 }
 
-fn steps_section(mounts: [Mount], hidden: [Bool], place: Place, verdict: Verdict) -> Text {
-  claim result == steps_answer(mounts, hidden, place, verdict)
+fn steps_section(
+  mounts: [Mount],
+  culprits: [Size?],
+  hidden: [Bool],
+  place: Place,
+  verdict: Verdict,
+) -> Text {
+  proved require rescue.are_culprits(mounts, culprits)
+  claim result == steps_answer(mounts, culprits, hidden, place, verdict)
 
   if verdict is :incomplete { return "No steps: the verdict is incomplete.\n" }
-  match rescue.plan(mounts, hidden, place) {
+  match rescue.plan(mounts, culprits, hidden, place) {
     :nothing_hidden => "No steps: no hidden mount holds this path.\n"
     :needs_root => "No steps: / would have to be unmounted.\n"
-    :get_back(target, steps) =>
-      "To get back {described(mounts[target])}, unmount in this order:\n{step_lines(mounts, steps)}"
+    :get_back(target, batches) =>
+      "To get back {described(mounts[target])}, unmount in this order:\n"
+        + step_lines(mounts, batches)
   }
 }
 
-fn step_lines(mounts: [Mount], steps: [Size]) -> Text {
-  claim result == steps.flat_map(step => step_entry(mounts, step))
+fn step_lines(mounts: [Mount], batches: [Batch]) -> Text {
+  claim result == batches.flat_map(batch => batch_entry(mounts, batch))
 
   var text = ""
-  for step in steps {
-    mount = mounts[step]
+  for batch in batches {
+    mount = mounts[batch[0]]
+    text.add("  {described(mount)}")
+    if batch.size > 1 {
+      last = mounts[batch[batch.size - 1]]
+      text.add(", {batch.size.with_commas()} times, ending with line {last.line_number}")
+    }
+
     is_in_memory = mount.filesystem_type == "tmpfs" or mount.filesystem_type == "ramfs"
-    remark = if is_in_memory { ", whose files may be lost" } else { "" }
-    text.add("  {described(mount)}{remark}\n")
+    text.add(if is_in_memory { ", whose files may be lost\n" } else { "\n" })
   }
 
   text

@@ -83,3 +83,33 @@ test "a step is written in full, however long its source" {
   expect Report.of(saved, Place.parse("/d"), is_rescue: true).text
     .contains("order:\n  /d ({source}, t, line 2)\n")
 }
+
+fn rescue_text(contents: Str) -> Text {
+  Report.of(SavedTable.read(contents), Place.parse("/d/buried"), is_rescue: true).text
+}
+
+test "a count of 1,000 or more has commas, and a line number has none" {
+  buried = "\n".repeat(999) + "a /d/buried t o 0 0\n"
+  expect rescue_text(buried + "b /d t o 0 0\n".repeat(999))
+    .contains("order:\n  /d (b, t, line 1999), 999 times, ending with line 1001\n\n")
+  expect rescue_text(buried + "b /d ramfs o 0 0\n".repeat(1000)).contains(
+    "\n  /d (b, ramfs, line 2000), 1,000 times, ending with line 1001, whose files may be lost\n\n"
+  )
+}
+
+test "repeats that can't be unmounted in a row keep their own lines" {
+  tried = "b /d t o 0 0\n" + "c /d/cache t o 0 0\n".repeat(2)
+  expect rescue_text("a /d/buried t o 0 0\n" + tried.repeat(2)).contains("""
+    To get back /d/buried (a, t, line 1), unmount in this order:
+      /d/cache (c, t, line 7), 2 times, ending with line 6
+      /d (b, t, line 5)
+      /d/cache (c, t, line 4), 2 times, ending with line 3
+      /d (b, t, line 2)
+
+    """)
+}
+
+test "repeats on both sides of the root's line share a line" {
+  expect rescue_text("a /d/buried t o 0 0\nb /d t o 0 0\nsda / t o 0 0\nb /d t o 0 0\n")
+    .contains("order:\n  /d (b, t, line 4), 2 times, ending with line 2\n\n")
+}

@@ -19,7 +19,7 @@ spec fn layout(
     + spaced(if query is some(place) { path_answer(mounts, place) } else { "" })
     + spaced(
       if is_rescue and query is some(place) {
-        steps_answer(mounts, hidden, place, verdict)
+        steps_answer(mounts, culprits, hidden, place, verdict)
       } else {
         ""
       }
@@ -94,22 +94,35 @@ spec fn beneath(mounts: [Mount], place: Place) -> [u8] {
     + if first.place.contains(place) { "  and not, beneath it, " + label(first) + "\n" } else { "" }
 }
 
-spec fn steps_answer(mounts: [Mount], hidden: [Bool], place: Place, verdict: Verdict) -> [u8] {
+spec fn steps_answer(
+  mounts: [Mount],
+  culprits: [Size?],
+  hidden: [Bool],
+  place: Place,
+  verdict: Verdict,
+) -> [u8] {
   if verdict is :incomplete { return "No steps: the verdict is incomplete.\n" }
-  match rescue.plan(mounts, hidden, place) {
+  match rescue.plan(mounts, culprits, hidden, place) {
     :nothing_hidden => "No steps: no hidden mount holds this path.\n"
     :needs_root => "No steps: / would have to be unmounted.\n"
-    :get_back(target, steps) => "To get back "
+    :get_back(target, batches) => "To get back "
       + (if mounts.get(target) is some(mount) { label(mount) } else { "" })
       + ", unmount in this order:\n"
-      + steps.flat_map(step => step_entry(mounts, step))
+      + batches.flat_map(batch => batch_entry(mounts, batch))
   }
 }
 
-spec fn step_entry(mounts: [Mount], step: Int) -> [u8] {
-  mount = mounts.get(step) else return ""
+spec fn batch_entry(mounts: [Mount], batch: [Size]) -> [u8] {
+  first = batch.first() else return ""
+  mount = mounts.get(first) else return ""
+  last = mounts.get(batch[batch.size - 1]) else return ""
   "  "
     + label(mount)
+    + (if batch.size == 1 {
+      ""
+    } else {
+      ", " + decimal_with_commas(batch.size) + " times, ending with line {last.line_number}"
+    })
     + if mount.filesystem_type == "tmpfs" or mount.filesystem_type == "ramfs" {
       ", whose files may be lost\n"
     } else {

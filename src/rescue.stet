@@ -4,10 +4,11 @@ part rescue_rules, proofs/rescue
 
 import ./boot
 import ./places { Place }
+import ./repeats { Batch }
 import ./replay { Mount }
 
-// `target` and the `steps` are positions in the list of mounts.
-pub type Plan = get_back(target: Size, steps: List<Size>) | nothing_hidden | needs_root
+// `target` and the steps in each batch are positions in the list of mounts.
+pub type Plan = get_back(target: Size, batches: List<Batch>) | nothing_hidden | needs_root
 
 // Whether it's by design that `culprit` covers `mount`.
 fn is_expected(mount: Mount, culprit: Mount) -> Bool {
@@ -31,7 +32,8 @@ pub fn find_hidden(mounts: [Mount], culprits: [Size?]) -> List<Bool> {
 }
 
 // What to unmount, and in which order, so that `path` reaches the mount that's buried there.
-pub fn plan(mounts: [Mount], hidden: [Bool], path: Place) -> Plan {
+pub fn plan(mounts: [Mount], culprits: [Size?], hidden: [Bool], path: Place) -> Plan {
+  proved require are_culprits(mounts, culprits)
   claim match result {
     :nothing_hidden => every at in 0..mounts.size { not is_candidate(mounts, hidden, path, at) }
     :needs_root => any target in 0..mounts.size {
@@ -39,9 +41,11 @@ pub fn plan(mounts: [Mount], hidden: [Bool], path: Place) -> Plan {
         is_step(mounts, target, step) and mounts[step].place.key == "/"
       }
     }
-    :get_back(target, steps) => is_target(mounts, hidden, path, target)
-      and are_steps(mounts, target, steps)
-      and every step in steps { mounts[step].place.key != "/" }
+    :get_back(target, batches) => is_target(mounts, hidden, path, target)
+      and are_batched_steps(mounts, target, batches)
+      and every batch in batches {
+        every step in batch { mounts[step].place.key != "/" }
+      }
   }
 
   target = find_target(mounts, hidden, path) else return :nothing_hidden
@@ -49,7 +53,7 @@ pub fn plan(mounts: [Mount], hidden: [Bool], path: Place) -> Plan {
   if steps.any(step => mounts[step].place.is_root()) {
     :needs_root
   } else {
-    :get_back(target, steps)
+    :get_back(target, repeats.gather(mounts, culprits, steps))
   }
 }
 

@@ -26,11 +26,12 @@ test is_first_hidden {
   "/a autofs direct; /a autofs rw; /a nfs rw"        => true
 }
 
-// Takes plain mounts by their mount points, and gives the target and then the steps.
+// Takes plain mounts by their mount points, and gives the target and then the batches of steps.
 fn plan_of(points: Str, path: Str) -> Plan {
   mounts = mounts_of(points.words().map(point => "{point} fs rw").join(";"))
   place = Place.parse(path) else panic("the path isn't absolute")
-  plan(mounts, find_hidden(mounts, replay.find_culprits(mounts)), place)
+  culprits = replay.find_culprits(mounts)
+  plan(mounts, culprits, find_hidden(mounts, culprits), place)
 }
 
 test plan_of {
@@ -39,12 +40,13 @@ test plan_of {
   "/ /data/a /data", "/data"                       => :nothing_hidden
   "/ /data /", "/data"                             => :needs_root
   "/ /", "/home"                                   => :needs_root
-  "/ / /data /data", "/data"                       => :get_back(2, [3])
-  "/data /data /data", "/data"                     => :get_back(1, [2])
-  "/data /data /database /data/a", "/data/a"       => :get_back(0, [3, 1])
-  "/data /data/a /data /data/b", "/data"           => :get_back(0, [3, 2])
-  "/a/b/c /a/x /a/b /a/y /a/b/z /a /a/y", "/a/b/c" => :get_back(0, [6, 5, 4, 2])
-  "/a/b/c /a /a/b /a/y", "/a/b/c"                  => :get_back(0, [3, 2, 1])
+  "/ / /data /data", "/data"                       => :get_back(2, [[3]])
+  "/data /data /data", "/data"                     => :get_back(1, [[2]])
+  "/data /data /database /data/a", "/data/a"       => :get_back(0, [[3], [1]])
+  "/data /data/a /data /data/b", "/data"           => :get_back(0, [[3], [2]])
+  "/a/b/c /a/x /a/b /a/y /a/b/z /a /a/y", "/a/b/c" => :get_back(0, [[6], [5], [4], [2]])
+  "/a/b/c /a /a/b /a/y", "/a/b/c"                  => :get_back(0, [[3], [2], [1]])
+  "/a/b /a /a /a/x /a/y /a/x", "/a/b"              => :get_back(0, [[5, 3], [4], [2, 1]])
 }
 
 // Unmounts `steps` as the kernel would, and gives the mount that `path` then reaches. Gives none if
@@ -73,8 +75,10 @@ fn expect_steps_work(made: [(Spot, Bool)], path: Names) -> Bool {
   })
 
   place = Place.parse(spelled(path)) else panic("the path isn't absolute")
-  hidden = find_hidden(mounts, replay.find_culprits(mounts))
-  :get_back(target, steps) = plan(mounts, hidden, place) else return false
+  culprits = replay.find_culprits(mounts)
+  hidden = find_hidden(mounts, culprits)
+  :get_back(target, batches) = plan(mounts, culprits, hidden, place) else return false
+  steps = batches.flat_map(batch => batch)
 
   expect follow(points, steps, path) == target
   for skipped in steps {

@@ -57,6 +57,18 @@ spec fn are_steps(mounts: [Mount], target: Int, steps: [Size]) -> Bool {
     }
 }
 
+// The batches hold every step, and nothing else.
+spec fn are_batched_steps(mounts: [Mount], target: Int, batches: [Batch]) -> Bool {
+  (every batch in batches {
+    every step in batch { is_step(mounts, target, step) }
+  })
+    and every at in 0..mounts.size {
+      if is_step(mounts, target, at) {
+        any batch in batches { batch.has(at) }
+      }
+    }
+}
+
 // What the operator relies on, in terms of the mounts that are left and not of how steps are
 // chosen.
 pub proof fn steps_get_the_mount_back(
@@ -68,40 +80,49 @@ pub proof fn steps_get_the_mount_back(
   require are_culprits(mounts, culprits), are_hidden(mounts, culprits, hidden)
 
   // When a step's turn comes, it's still mounted, and nothing is left on top of it or inside it.
-  claim if plan(mounts, hidden, path) returns :get_back(_, steps) {
-    every turn, step in steps {
-      step < mounts.size and is_left(steps[..turn], step) and every later in step + 1..mounts.size {
-        if is_left(steps[..turn], later) {
-          not mounts[later].place.contains(mounts[step].place)
-            and not mounts[step].place.contains(mounts[later].place)
-        }
+  claim if plan(mounts, culprits, hidden, path) returns :get_back(_, batches) {
+    every line, batch in batches {
+      every turn, step in batch {
+        step < mounts.size
+          and is_left(batches[..line], step)
+          and not batch[..turn].has(step)
+          and every later in step + 1..mounts.size {
+            if is_left(batches[..line], later) and not batch[..turn].has(later) {
+              not mounts[later].place.contains(mounts[step].place)
+                and not mounts[step].place.contains(mounts[later].place)
+            }
+          }
       }
     }
   }
 
   // Afterwards the path reaches the target, which is the last mount left that holds it.
-  claim if plan(mounts, hidden, path) returns :get_back(target, steps) {
-    is_left(steps, target)
+  claim if plan(mounts, culprits, hidden, path) returns :get_back(target, batches) {
+    is_left(batches, target)
       and mounts[target].place.contains(path)
       and every later in target + 1..mounts.size {
-        if is_left(steps, later) { not mounts[later].place.contains(path) }
+        if is_left(batches, later) { not mounts[later].place.contains(path) }
       }
   }
 
   // No step is needless: it would keep the path from the target, or it's attached to another step.
-  claim if plan(mounts, hidden, path) returns :get_back(target, steps) {
-    every step in steps {
-      (step > target and mounts[step].place.contains(path))
-        or any parent in steps { is_attached(mounts, step, parent) }
+  claim if plan(mounts, culprits, hidden, path) returns :get_back(target, batches) {
+    every batch in batches {
+      every step in batch {
+        (step > target and mounts[step].place.contains(path)) or any parent in 0..step {
+          not is_left(batches, parent) and is_attached(mounts, step, parent)
+        }
+      }
     }
   }
 
-  if plan(mounts, hidden, path) returns :get_back(target, steps) {
-    prove every turn, step in steps {
+  if plan(mounts, culprits, hidden, path) returns :get_back(target, batches) {
+    prove every step in 0..mounts.size {
       every later in step + 1..mounts.size {
-        if mounts[later].place.contains(mounts[step].place)
-            or mounts[step].place.contains(mounts[later].place) {
-          not is_left(steps[..turn], later)
+        if is_step(mounts, target, step)
+            and (mounts[later].place.contains(mounts[step].place)
+              or mounts[step].place.contains(mounts[later].place)) {
+          is_step(mounts, target, later)
         }
       }
     } by {
@@ -114,9 +135,11 @@ pub proof fn steps_get_the_mount_back(
       holder_is_step(mounts, culprits, hidden, path, target, later)
     }
 
-    prove every step in steps {
-      mounts[step].place.contains(mounts[target].place) or any parent in 0..step {
-        is_step(mounts, target, parent) and is_attached(mounts, step, parent)
+    prove every batch in batches {
+      every step in batch {
+        mounts[step].place.contains(mounts[target].place) or any parent in 0..step {
+          is_step(mounts, target, parent) and is_attached(mounts, step, parent)
+        }
       }
     } by {
       step_is_needed(mounts, target, step)
@@ -124,8 +147,8 @@ pub proof fn steps_get_the_mount_back(
   }
 }
 
-spec fn is_left(unmounted: [Size], at: Int) -> Bool {
-  every step in unmounted { step != at }
+spec fn is_left(unmounted: [Batch], at: Int) -> Bool {
+  every batch in unmounted { not batch.has(at) }
 }
 
 // A mount is attached to the one that its place reached when it was made.

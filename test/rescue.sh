@@ -9,26 +9,27 @@ time_run() {
   echo $((($(date +%s%N) - start) / 1000000))
 }
 
-# Gets /data/photos back from under the mounts that the awk statement $2 prints for each i. There
-# have to be $1 steps.
+# Gets /data/photos back from under the mounts that the awk statement $3 prints for each i. There
+# have to be $1 steps, on $2 lines.
 check() {
   awk 'function mount(place) { print "tmpfs " place " tmpfs rw 0 0" }
-    BEGIN { mount("/data/photos"); for (i = 1; i < 100000; i++) { '"$2"' } }' > table
+    BEGIN { mount("/data/photos"); for (i = 1; i < 100000; i++) { '"$3"' } }' > table
   plain=$(time_run table /data/photos)
   rescue=$(time_run --rescue table /data/photos)
-  steps=$(grep -c ', whose files may be lost$' out || true)
-  if [ "$steps" != "$1" ] || [ "$rescue" -gt $((3 * plain + 1000)) ]; then
-    echo "$2: $steps steps took $rescue ms, and the plain report $plain ms"
+  lines=$(grep -c ', whose files may be lost$' out || true)
+  steps=$(tr -d , < out | awk '/ may be lost$/ { n += $7 == "times" ? $6 : 1 } END { print n }')
+  if [ "$steps $lines" != "$1 $2" ] || [ "$rescue" -gt $((3 * plain + 1000)) ]; then
+    echo "$3: $steps steps on $lines lines took $rescue ms, and the plain report $plain ms"
     exit 1
   fi
 }
 
 # One cover with all the rest inside it, and then a pile of covers that hide each other.
-check 99999 'mount(i == 1 ? "/data" : "/data/" i)'
-check 99999 'mount("/data")'
+check 99999 99999 'mount(i == 1 ? "/data" : "/data/" i)'
+check 99999 1 'mount("/data")'
 
 # Many covers, and many mounts that are inside none of them.
-check 50000 'mount(i <= 50000 ? "/data" : "/database/" i)'
+check 50000 1 'mount(i <= 50000 ? "/data" : "/database/" i)'
 
 # The root comes last, so every other mount is moved.
-check 99998 'mount(i == 1 ? "/data" : i < 99999 ? "/data/" i : "/")'
+check 99998 99998 'mount(i == 1 ? "/data" : i < 99999 ? "/data/" i : "/")'

@@ -113,3 +113,41 @@ test "so do the steps for every four mounts in and around /data" {
 
   expect plan_count > 1000
 }
+
+// Each mount is at a spot, and has a source. They're made after a cover on /data, so all are steps.
+// Returns whether all repeats could share a line.
+fn expect_repeats_share(made: [(Spot, Text)]) -> Bool {
+  listed = [(Spot.data_old_old, "buried"), (Spot.data, "a")] + made
+  points = listed.map(((spot, _)) => spot.names())
+  lines = listed.map(((spot, source)) => "{source} {spelled(spot.names())} fs rw 0 0\n")
+  mounts = SavedTable.read(lines.join("")).mounts
+  culprits = replay.find_culprits(mounts)
+  :get_back(0, batches) = plan(mounts, culprits, find_hidden(mounts, culprits), mounts[0].place)
+    else panic("the first mount isn't the one to get back")
+  expect follow(points, batches.flat_map(batch => batch), points[0]) == 0
+
+  // The ticket has all repeats share a line, and that stands wherever it can be followed.
+  steps = List.filled_by(mounts.size - 1, turn => Size(mounts.size - 1 - turn))
+  as_asked = steps.group_by(step => listed[step]).values()
+  can_be_followed = follow(points, as_asked.flat_map(batch => batch), points[0]) == 0
+  expect (batches == as_asked) == can_be_followed
+  can_be_followed
+}
+
+test "all repeats share a line exactly when that can be followed on a tree of mounts" {
+  choices: List<(Spot, Text)> = [
+    (:data, "a"),
+    (:data, "b"),
+    (:data_old, "a"),
+    (:data_data, "a"),
+    (:data_data, "b"),
+  ]
+  table_count = choices.size.pow(4)
+  var shared_count = 0
+  for number in 0..table_count {
+    made = List.filled_by(4, at => choices[number / choices.size.pow(at) % choices.size])
+    if expect_repeats_share(made) { shared_count += 1 }
+  }
+
+  expect 100 < shared_count < table_count - 100
+}

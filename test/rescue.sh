@@ -28,6 +28,10 @@ check() {
 check 99999 99999 'mount(i == 1 ? "/data" : "/data/" i)'
 check 99999 1 'mount("/data")'
 
+# A script that keeps retrying 1,000 places, and one whose repeats can never share a line.
+check 99999 1001 'mount(i == 1 ? "/data" : "/data/" i % 1000)'
+check 99999 99999 'mount(i % 2 ? "/data" : "/data/cache")'
+
 # Many covers, and many mounts that are inside none of them.
 check 50000 1 'mount(i <= 50000 ? "/data" : "/database/" i)'
 

@@ -24,6 +24,10 @@ pub spec fn is_culprit(mounts: [Mount], at: Int, culprit: Size?) -> Bool {
   }
 }
 
+pub spec fn are_culprits(mounts: [Mount], culprits: [Size?]) -> Bool {
+  culprits.size == mounts.size and every at, culprit in culprits { is_culprit(mounts, at, culprit) }
+}
+
 // Gives each mount the position of the one that hid it, or none if it's still visible.
 pub fn find_culprits(mounts: [Mount]) -> List<Size?> {
   claim result.size == mounts.size

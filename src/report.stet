@@ -145,7 +145,7 @@ pub proof fn no_flaw_goes_unreported(saved: SavedTable, query: Place?, is_rescue
 }
 
 fn find_hidden(mounts: [Mount], culprits: [Size?], is_rescue: Bool) -> List<Bool> {
-  proved require rescue.are_culprits(mounts, culprits)
+  proved require replay.are_culprits(mounts, culprits)
   claim result == hidden_in(mounts, culprits, is_rescue)
 
   if is_rescue { return rescue.find_hidden(mounts, culprits) }
@@ -228,7 +228,7 @@ fn steps_section(
   place: Place,
   verdict: Verdict,
 ) -> Text {
-  proved require rescue.are_culprits(mounts, culprits)
+  proved require replay.are_culprits(mounts, culprits)
   claim result == steps_answer(mounts, culprits, hidden, place, verdict)
 
   if verdict is :incomplete { return "No steps: the verdict is incomplete.\n" }

@@ -102,6 +102,7 @@ spec fn steps_answer(
   verdict: Verdict,
 ) -> [u8] {
   if verdict is :incomplete { return "No steps: the verdict is incomplete.\n" }
+  if not replay.are_culprits(mounts, culprits) { return "" }  // A report never meets this case.
   match rescue.plan(mounts, culprits, hidden, place) {
     :nothing_hidden => "No steps: no hidden mount holds this path.\n"
     :needs_root => "No steps: / would have to be unmounted.\n"

@@ -5,7 +5,7 @@ part rescue_rules, proofs/rescue
 import ./boot
 import ./places { Place }
 import ./repeats { Batch }
-import ./replay { Mount }
+import ./replay { Mount, are_culprits }
 
 // `target` and the steps in each batch are positions in the list of mounts.
 pub type Plan = get_back(target: Size, batches: List<Batch>) | nothing_hidden | needs_root

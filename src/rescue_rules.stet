@@ -7,11 +7,6 @@ pub spec fn is_expected_cover(mount: Mount, culprit: Mount) -> Bool {
     or (mount.is_trigger and culprit.place == mount.place and culprit.filesystem_type != "autofs")
 }
 
-pub spec fn are_culprits(mounts: [Mount], culprits: [Size?]) -> Bool {
-  culprits.size == mounts.size
-    and every at, culprit in culprits { replay.is_culprit(mounts, at, culprit) }
-}
-
 pub spec fn are_hidden(mounts: [Mount], culprits: [Size?], hidden: [Bool]) -> Bool {
   hidden.size == mounts.size and culprits.size == mounts.size and every at, mount in mounts {
     hidden[at]
@@ -57,7 +52,7 @@ spec fn are_steps(mounts: [Mount], target: Int, steps: [Size]) -> Bool {
     }
 }
 
-// The batches hold every step, and nothing else.
+// The batches hold every step and nothing else, and share them out as repeats_rules.stet says.
 spec fn are_batched_steps(mounts: [Mount], target: Int, batches: [Batch]) -> Bool {
   (every batch in batches {
     every step in batch { is_step(mounts, target, step) }
@@ -67,6 +62,8 @@ spec fn are_batched_steps(mounts: [Mount], target: Int, batches: [Batch]) -> Boo
         any batch in batches { batch.has(at) }
       }
     }
+    and repeats.are_in_order(mounts, batches)
+    and repeats.are_rightly_apart(mounts, batches)
 }
 
 // What the operator relies on, in terms of the mounts that are left and not of how steps are

@@ -38,6 +38,7 @@ pub fn Directories.trail_to(edit self, place: Place) -> List<Size> {
 
   var trail: List<Size> = [0], current: Size = 0, start = 1
   for end in 1..place.key.size {
+    // `start` is where the current name began.
     invariant 1 <= start <= end and not place.key[start..end].has('/')
     invariant current < @keys.size and @keys[current] == place.key[..start]
     invariant every number in trail { number < @keys.size and place.key.starts_with(@keys[number]) }

@@ -64,6 +64,14 @@ For example:
 
     Verdict: 1 of 8 mounts hidden.
 
+Steps with the same place, source and type are repeats, whatever their options, and share a line even if they aren't next to each other. It stands where the first of them stood, and says to unmount that place so many times in a row. `tmp/main --rescue samples/retrying.mounts /data/photos` gives these steps:
+
+    To get back /data/photos (/dev/sdb1, ext4, line 2), unmount in this order:
+      /data/cache (tmpfs, tmpfs, line 7), 2 times, ending with line 6, whose files may be lost
+      /data (nas:/data, nfs4, line 5), 3 times, ending with line 3
+
+Two repeats keep separate lines if a different step was mounted between them, at their place, above it or inside it, since they can't then be unmounted in a row. After mounts on /data, /data/cache and /data again, /data/cache has to go between the other two.
+
 The program itself unmounts nothing. **A table can't show busy mounts or propagation,** so a step may fail because its filesystem is in use, or may also unmount something elsewhere.
 
 ## What's proved
@@ -90,7 +98,9 @@ With `--rescue`:
 - The mounts are replayed in boot order as it's given above, and none is lost or made up. The exception line appears exactly when a mount off / is listed before the root.
 - Every mount that a later one covers in boot order is listed. It's expected if it's of the two kinds above, and otherwise hidden.
 - The mount to get back is the closest hidden one that holds PATH, and the latest on a tie. Steps are given unless one of the three reasons above applies.
-- Going by the table, each step names the mount then on top at its place, with nothing still mounted inside it. Afterwards PATH reaches the promised mount.
+- Each step belongs to exactly one line, and no other mount belongs to any. A shared line gives the number of its steps, and the table's line for the last.
+- Two steps share a line exactly when they have the same place, source and type, and no different step was mounted between them at, above or inside that place. The steps of a line go latest first, and so do the lines, by their first steps.
+- Going by the table, and taking the steps of a shared line in a row, each step names the mount then on top at its place, with nothing still mounted inside it. Afterwards PATH reaches the promised mount.
 - No step is needless: it would keep PATH from that mount, or it's mounted on another step.
 
 Of the report:
@@ -105,9 +115,9 @@ Of the report:
 - **The command line:** how it's parsed into TABLE, PATH and `--rescue`, and that a wrong one exits with 2.
 - **Some wording:** the sentence for each flaw, and the note on `/`. When they appear is proved.
 - **That no field can put a control character in the report.** Which bytes are written in octal is proved, but not the digits.
-- **Speed,** on tables of 200,000 lines, on mount points 500,000 names deep, and on thousands of different depths. So is the report's size, when a field is very long, and that `--rescue` takes about as long as a plain run on 100,000 mounts.
+- **Speed,** on tables of 200,000 lines, on mount points 500,000 names deep, and on thousands of different depths. So is the report's size, when a field is very long, and that `--rescue` takes about as long as a plain run on 100,000 mounts, with or without repeats.
 
-The whole output and the exit code are also compared with a plain model, on generated tables with and without damaged lines, and with and without `--rescue`. The replay is compared with a model that walks a tree of mounts as the kernel does, and the steps are followed on that model. No test unmounts anything on a real kernel.
+The whole output and the exit code are also compared with a plain model, on generated tables with and without damaged lines, and with and without `--rescue`. The replay is compared with a model that walks a tree of mounts as the kernel does, and the steps are followed on that model, in the order of their lines. No test unmounts anything on a real kernel.
 
 ## What's checked at run time
 It's checked on every call that the fields from C are no longer, in all, than their line.

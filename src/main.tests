@@ -133,6 +133,12 @@ test "a script that keeps retrying matches the model" (script: List<(Spot, Files
   with_tool(() => expect_as_modeled(MadeUpTable { lines }, spot.names()))
 }
 
+test "counts of 1,000 or more match the model" with scenarios {
+  lines = [Line { kind: :whole, point: [:data, :old] }]
+    + List.filled(1000, Line { kind: :whole, point: [:data] })
+  with_tool(() => expect_as_modeled(MadeUpTable { lines }, [:data, :old]))
+}
+
 test "a long table with every kind of line matches the model" with scenarios {
   points: List<Names> = [[:data, :old], [:database], [:data], [], [:data]]
   lines = points.flat_map(point => Kind.all.map(kind => Line { kind, point }))

@@ -235,7 +235,12 @@ fn steps_answer(mounts: [Mounted], hidden: [Size], path: [Name]) -> Text {
   for line in shared_lines(steps.reversed()) {
     step = line[0]
     ending = line[line.size - 1].line_number
-    count = if line.size > 1 { ", {line.size} times, ending with line {ending}" } else { "" }
+    count = if line.size > 1 {
+      ", {line.size.with_commas()} times, ending with line {ending}"
+    } else {
+      ""
+    }
+
     remark = if step.type_name is "tmpfs" | "ramfs" { ", whose files may be lost" } else { "" }
     text.add("  {step.label()}{count}{remark}\n")
   }
@@ -268,8 +273,8 @@ pub fn MadeUpTable.expected(self, path: Names?, is_rescue: Bool) -> (Text, u8) {
 
   warnings = @warnings()
   hidden_count = hidden_at.size
-  tally =
-    "{hidden_count} of {mounts.size} {if mounts.size == 1 { "mount" } else { "mounts" }} hidden"
+  noun = if mounts.size == 1 { "mount" } else { "mounts" }
+  tally = "{hidden_count.with_commas()} of {mounts.size.with_commas()} {noun} hidden"
   (verdict, exit_code) = if mounts.is_empty() {
     ("INCOMPLETE. No mount could be read from the table", 3)
   } else if warnings != "" {

@@ -75,11 +75,11 @@ Two repeats keep separate lines if a different step was mounted between them, at
 The program itself unmounts nothing. **A table can't show busy mounts or propagation,** so a step may fail because its filesystem is in use, or may also unmount something elsewhere.
 
 ## What's proved
-The proofs run from the bytes of the table to the printed report and the exit code, apart from the step that C takes. They're about runs that finish: nothing proves that the program can't panic or run out of memory.
+The proofs run from the bytes that were read to the printed report and the exit code, apart from the splitting of a line into fields, which C does. They go by the table, and not by what a real kernel does. They're about runs that finish: nothing proves that the program can't panic or run out of memory.
 
 Reading the table:
 - Each line is read once, in order, under its own number. Every line's mount and warning is kept, in that order, and the only other warning is for a missing last line ending.
-- Each line that isn't blank or a comment gives a mount or a warning. It goes whole to C, unless it holds a zero byte or is too long. If so, or if C passes over it, it's left out with a warning.
+- Each line gives a mount or a warning, unless it's blank or reads as a `#` comment. It goes whole to C, unless it holds a zero byte or is too long. If so, or if C skips it, it's left out with a warning.
 
 Of the fields that C returns for a line:
 - The line is replayed exactly when its mount point is absolute, a type that doesn't start with `/` follows it, and nothing but up to two numbers follows its options. So a mount point at which the line stops is never blamed.
@@ -87,32 +87,32 @@ Of the fields that C returns for a line:
 - Its mount has that source, mount point and type, and the line's number. It's taken for an automount's trigger exactly when its type is `autofs` and `direct` or `offset` is a whole option.
 
 Of a mount point or a PATH:
-- It stands for the place that it names, once `.`, `..` and extra slashes are resolved by spelling. One that has none of those is kept byte for byte.
-- One place is at or above another exactly when its whole names begin the other's, so /data is never blamed for /database, and no mount is blamed on one inside it.
+- `.`, `..` and extra slashes are resolved by spelling alone. A path that has none of those is kept byte for byte.
+- Paths are compared a whole name at a time, so /data is never blamed for /database, and no mount is blamed on one inside it.
 
 Of the mounts that were read:
-- One is found covered exactly when a later one is at the same place or higher up, and the first of those is the culprit. Without `--rescue`, later means on a later line, and every covered mount is hidden.
-- A path reaches a mount whenever one holds it. That mount isn't covered, and no visible one is closer to the path.
+- A mount counts as covered exactly when a later one is at the same place or higher up, and the first of those is the culprit. Without `--rescue`, later means on a later line, and every covered mount is hidden.
+- If any mount is at or above PATH, the report names one that PATH reaches. That mount isn't covered, and no visible one is closer to PATH.
 
 With `--rescue`:
-- The mounts are replayed in boot order as it's given above, and none is lost or made up. The exception line appears exactly when a mount off / is listed before the root.
+- The mounts are replayed in boot order as it's given above, and none is lost or made up. The `Exception:` line appears exactly when a mount that isn't on / is listed before the root.
 - Every mount that a later one covers in boot order is listed. It's expected if it's of the two kinds above, and otherwise hidden.
-- The mount to get back is the closest hidden one that holds PATH, and the latest on a tie. Steps are given unless one of the three reasons above applies.
+- The mount to get back is the closest hidden one at or above PATH, and the latest on a tie. Steps are given unless the verdict is incomplete, there's no such mount, or / would have to be unmounted.
 - Each step belongs to exactly one line, and no other mount belongs to any. A shared line gives the number of its steps, and the table's line for the last.
 - Two steps share a line exactly when they have the same place, source and type, and no different step was mounted between them at, above or inside that place. The steps of a line go latest first, and so do the lines, by their first steps.
-- Going by the table, and taking the steps of a shared line in a row, each step names the mount then on top at its place, with nothing still mounted inside it. Afterwards PATH reaches the promised mount.
+- If you follow the lines in order, taking a shared line's steps in a row, each step names the mount then on top at its place, with nothing still mounted inside it. Afterwards PATH reaches the promised mount.
 - No step is needless: it would keep PATH from that mount, or it's mounted on another step.
 
 Of the report:
 - It opens with the sentence on line order. Whatever the verdict, it lists every covered mount with its culprit and their line numbers, what PATH reaches, and every warning. It holds nothing but what src/report_layout.stet sets out.
-- The verdict is incomplete exactly when there's a warning or no mount was read. Otherwise it's "all visible" exactly when no mount is hidden.
-- A command line that's accepted always leads to a run, on the TABLE, PATH and `--rescue` that were parsed from it.
-- If the table is read and the report is written, what's printed is the report on that table, and the exit code is 0, 1 or 3 as its verdict says. If either fails, the code is 2.
+- The verdict is incomplete exactly when there's a warning or no mount was read. The exit code is then 3. Otherwise it's 1 if a mount is hidden, and 0 if none is.
+- A run that exits with a verdict's code has printed exactly that report, for the PATH and `--rescue` that were parsed from the command line. If the table can't be read or the report can't be written, the exit code is 2.
 
 ## What's only tested
 - **The C code and glibc's parsing.** The proofs allow any fields that fit in the line, so only tests show that they're the line's own, with escapes such as `\040` decoded.
 - **Telling a comment from a mount whose source starts with `#`,** which gets a warning.
-- **The command line:** how it's parsed into TABLE, PATH and `--rescue`, and that a wrong one exits with 2.
+- **The command line:** how it's parsed into TABLE, PATH and `--rescue`, that a right one gets a report, and that a wrong one exits with 2.
+- **That the program reads TABLE itself,** from its first byte to its last.
 - **Some wording:** the sentence for each flaw, and the note on `/`. When they appear is proved.
 - **That no field can put a control character in the report.** Which bytes are written in octal is proved, but not the digits.
 - **Speed,** on tables of 200,000 lines, on mount points 500,000 names deep, and on thousands of different depths. So is the report's size, when a field is very long, and that `--rescue` takes about as long as a plain run on 100,000 mounts, with or without repeats.
@@ -124,5 +124,7 @@ It's checked on every call that the fields from C are no longer, in all, than th
 
 ## What can't be noticed
 A copy that was cut exactly between two lines looks whole. So does one that lost a stretch of bytes, if what's left still has the shape of a whole line.
+
+A damaged line whose source starts with `#` passes for a comment, so its mount is left out with no warning. So is the next line's, if the two ran together.
 
 A mount point that may have been cut short is never blamed, with one limit: a cut line with a bare space, such as `a /data old ext4`, can be blamed, under an incomplete verdict. It reads as a mount on /data that was cut in its options.

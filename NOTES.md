@@ -15,6 +15,7 @@
 9. Without `--rescue`, no report or exit code has anything of boot order, expected covers or steps.
 10. Each step belongs to exactly one line, and a line's count is the number that belong to it. A mount that isn't a step is never counted.
 11. Steps that differ in place, source or type never share a line.
+12. A mount point that I paste from the report into bash is one word, names exactly that place, and runs nothing.
 
 ## Other rules
 - When several later mounts cover one, the first is the culprit, since the mount went out of sight then. If the culprit was covered in turn, the report says "itself hidden by", even where that cover is expected.
@@ -32,7 +33,8 @@
 - PATH is taken literally, so a space in it is a space and not `\040`. A relative PATH is refused.
 - Warnings are part of the report, on standard output.
 - A culprit whose source and type come to more than 256 bytes is named by its mount point and line alone, so that the report stays in proportion to the table.
-- The report puts a field that has a space in quotes. It writes control characters, backslashes, quotes and bytes that aren't UTF-8 in octal, as in `\012`.
+- The report writes control characters, backslashes, double quotes and bytes that aren't UTF-8 in octal, as in `\012`.
+- A mount point or PATH is written as `$'…'` if it has a byte in octal, or any ASCII character but letters, digits, spaces and `/._-+,:=@%`. Inside, `'` is `\047`. Any other path, and any source or type, is in double quotes if it has a space, and otherwise bare.
 
 With `--rescue`:
 - The root is the first replayed mount on / whose type isn't `rootfs`. Mounts listed before it, except those on /, count as made just after it, in their own order. Without a root, line order stands. The whole report follows this boot order, but line numbers and warnings stay the table's.

@@ -35,6 +35,8 @@ TABLE is a copy of /proc/mounts or /etc/mtab, or `-` for standard input. PATH is
 | 2 | The command line is wrong, the table can't be read, or the report can't be written |
 | 3 | The verdict is incomplete, whether or not hidden mounts were found |
 
+A mount point or PATH in the report can be pasted into bash, with its quotes. One that bash might act on is written as in `$'/home/u/a;id'`. Sources and types aren't quoted for a shell, so paste only the mount point.
+
 ## Rescuing a buried directory
 A healthy machine's table lists /proc, /sys, /dev and /run before /, and keeps each automount's trigger under its filesystem, so a plain run calls them all hidden. `--rescue`, before or after TABLE and PATH, changes three things.
 
@@ -115,6 +117,7 @@ Of the report:
 - **That the program reads TABLE itself,** from its first byte to its last.
 - **Some wording:** the sentence for each flaw, and the note on `/`. When they appear is proved.
 - **That no field can put a control character in the report.** Which bytes are written in octal is proved, but not the digits.
+- **That bash takes a pasted mount point or PATH as one word, for just that place, and runs nothing.** Which paths get which quotes is proved. Every byte is tried in a real bash, in the C and UTF-8 locales.
 - **Speed,** on tables of 200,000 lines, on mount points 500,000 names deep, and on thousands of different depths. So is the report's size, when a field is very long, and that `--rescue` takes about as long as a plain run on 100,000 mounts, with or without repeats.
 
 The whole output and the exit code are also compared with a plain model, on generated tables with and without damaged lines, and with and without `--rescue`. The replay is compared with a model that walks a tree of mounts as the kernel does, and the steps are followed on that model, in the order of their lines. No test unmounts anything on a real kernel.

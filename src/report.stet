@@ -25,6 +25,10 @@ const opening = "This report takes line order as mount order.\n"
 
 const max_repeated_bytes = 256  // Of a culprit's source and type together.
 
+// The ASCII characters that aren't known to be safe in bash.
+const shell_specials =
+  ascii_set_where(byte => not (byte.is_letter() or byte.is_digit() or " /._-+,:=@%".has(byte)))
+
 const moved_at_boot = """
   Note: a mount listed before / may have been moved onto it at boot, as /proc, /sys and /dev
   often are. It would then still be visible, which line order can't show.
@@ -206,7 +210,7 @@ fn root_note(mounts: [Mount], culprits: [Size?]) -> Text {
 fn path_section(mounts: [Mount], place: Place) -> Text {
   claim result == path_answer(mounts, place)
 
-  heading = "Path: {printable(place.path())}, if it crosses no symbolic link\n"
+  heading = "Path: {pastable(place)}, if it crosses no symbolic link\n"
   at = replay.find_reached(mounts, place) else return "{heading}  is on no mount in this table\n"
   var text = "{heading}  reaches {described(mounts[at])}\n"
 
@@ -290,7 +294,7 @@ fn described(mount: Mount) -> Text {
 
   details =
     "{printable(mount.source)}, {printable(mount.filesystem_type)}, line {mount.line_number}"
-  "{printable(mount.place.path())} ({details})"
+  "{pastable(mount.place)} ({details})"
 }
 
 // A culprit is named once for each mount that it hides, so long details are left to its line
@@ -302,13 +306,34 @@ fn described_as_culprit(mount: Mount) -> Text {
     return described(mount)
   }
 
-  "{printable(mount.place.path())} (line {mount.line_number})"
+  "{pastable(mount.place)} (line {mount.line_number})"
+}
+
+// The operator pastes a place into bash as root, so it has to be one word that runs nothing. Of
+// bash's quotes, only $'…' decodes octal and expands nothing.
+fn pastable(place: Place) -> Text {
+  claim result == shown_place(place)
+
+  path = place.path()
+  text = with_octal(path)
+  if text.bytes == path and not path.any(byte => shell_specials.has(byte)) {
+    return printable(path)
+  }
+
+  "$'" + text.replace("'", `\047`) + "'"
+}
+
+fn printable(field: [u8]) -> Text {
+  claim result == shown(field)
+
+  text = with_octal(field)
+  if field.has(' ') { "\"{text}\"" } else { text }
 }
 
 // Anyone who can mount chooses these bytes, so they mustn't forge a line or drive the terminal.
 // Escapes are in octal, as they are in the table.
-fn printable(field: [u8]) -> Text {
-  claim result == shown(field)
+fn with_octal(field: [u8]) -> Text {
+  claim result == escaped(field, 0)
 
   var text = "", at = 0
   while at < field.size {
@@ -325,5 +350,5 @@ fn printable(field: [u8]) -> Text {
     }
   }
 
-  if field.has(' ') { "\"{text}\"" } else { text }
+  text
 }

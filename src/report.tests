@@ -10,8 +10,25 @@ test printable {
   ['/', 0x1b, 0xff, 0xe2, 0x80, 0xae] => `/\033\377\342\200\256`
 }
 
+fn written(path: [u8]) -> Text { pastable(place_of(path)) }
+
+test written {
+  "/café_1.a-b+c,d:e=f@g%"      => "/café_1.a-b+c,d:e=f@g%"
+  "/my disk"                    => `"/my disk"`
+  "/my disk!"                   => `$'/my disk!'`
+  "/~a"                         => `$'/~a'`
+  "/'a'\\\"\n"                  => `$'/\047a\047\134\042\012'`
+  ['/', 0xff, 0xe2, 0x80, 0xae] => `$'/\377\342\200\256'`
+}
+
+test "a source or a type isn't quoted for bash" {
+  expect report_text("it's$ /d a;b\\011 o 0 0\nb /d t o 0 0\n")
+    .contains(`/d (it's$, a;b\011, line 1)`)
+}
+
 test "no field can put a control character in the report" (field: List<u8>) {
   expect printable(field).chars.all(char => not char.is_unsafe_to_print())
+  expect written(concat(["/", field])).chars.all(char => not char.is_unsafe_to_print())
 }
 
 test "a culprit that was buried in turn is marked" {

@@ -82,7 +82,7 @@ spec fn blames_root(mounts: [Mount], culprits: [Size?]) -> Bool {
 }
 
 spec fn path_answer(mounts: [Mount], place: Place) -> [u8] {
-  heading = "Path: " + shown(place.path()) + ", if it crosses no symbolic link\n"
+  heading = "Path: " + shown_place(place) + ", if it crosses no symbolic link\n"
   at = replay.find_reached(mounts, place) else return heading + "  is on no mount in this table\n"
   heading + "  reaches " + label(mounts[at]) + "\n" + beneath(mounts[..at], place)
 }
@@ -149,6 +149,19 @@ spec fn verdict_entry(verdict: Verdict, hidden_count: Int, mount_count: Int) -> 
   "Verdict: INCOMPLETE. " + tally + ", going only by what could be read.\n"
 }
 
+// A mount point or PATH is in $'…' if it has a byte in octal, or an ASCII character that isn't
+// plain.
+spec fn shown_place(place: Place) -> [u8] {
+  path = place.path()
+  is_plain = escaped(path, 0) == path and every byte in path {
+    byte >= 128
+      or byte is 'a'..='z' | 'A'..='Z' | '0'..='9' | ' '
+      or byte is '/' | '.' | '_' | '-' | '+' | ',' | ':' | '=' | '@' | '%'
+  }
+
+  if is_plain { shown(path) } else { "$'" + escaped(path, 0).replace("'", "\\047") + "'" }
+}
+
 // A field as it's shown: each byte that's unsafe to print is in octal, and one with a space is
 // quoted.
 spec fn shown(field: [u8]) -> [u8] {
@@ -169,7 +182,7 @@ spec fn escaped(field: [u8], at: Int) -> [u8] {
 }
 
 spec fn label(mount: Mount) -> [u8] {
-  shown(mount.place.path())
+  shown_place(mount.place)
     + " ("
     + shown(mount.source)
     + ", "
@@ -179,5 +192,5 @@ spec fn label(mount: Mount) -> [u8] {
 
 spec fn culprit_label(mount: Mount) -> [u8] {
   if mount.source.size + mount.filesystem_type.size <= 256 { return label(mount) }
-  shown(mount.place.path()) + " (line {mount.line_number})"
+  shown_place(mount.place) + " (line {mount.line_number})"
 }

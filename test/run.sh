@@ -35,7 +35,7 @@ expect_text out 'To get back /data/x (a, ext4, line 1), unmount in this order:'
 # A path needn't be UTF-8.
 printf 'a /caf\351 ext4 rw 0 0\n' > latin1
 expect_exit 0 "$PROGRAM" latin1 "$(printf '/caf\351/menu')"
-expect_text out 'reaches /caf\351 (a, ext4, line 1)'
+expect_text out "reaches \$'/caf\\351' (a, ext4, line 1)"
 
 # The copy stops in the middle of /database.
 head -c 29 table > cut

@@ -740,3 +740,63 @@ test "so are PATH and the other mount points, without --rescue too" with scenari
     """
   expect_report(saved, "t /mnt/R&D/plans", exit_code: 1, stdout: stdout)
 }
+
+test "there are no steps if PATH reaches a closer mount than the hidden one" with scenarios {
+  saved = """
+    /dev/sda1 / ext4 rw 0 0
+    /dev/sdb1 /data ext4 rw 0 0
+    /dev/sdc1 /data xfs rw 0 0
+    /dev/sdd1 /data/photos ext4 rw 0 0
+    tmpfs /data/db tmpfs rw 0 0
+
+    """
+  stdout = """
+    This report takes line order as mount order.
+
+    Hidden: /data (/dev/sdb1, ext4, line 2)
+      covered at the same place by /data (/dev/sdc1, xfs, line 3)
+
+    Path: /data/photos/2026, if it crosses no symbolic link
+      reaches /data/photos (/dev/sdd1, ext4, line 4)
+      and not, beneath it, /data (/dev/sdc1, xfs, line 3)
+      and not, beneath it, /data (/dev/sdb1, ext4, line 2)
+      and not, beneath it, / (/dev/sda1, ext4, line 1)
+
+    No steps: this path reaches a closer mount than the hidden one. To get that back, give /data as PATH.
+
+    Verdict: 1 of 5 mounts hidden.
+
+    """
+  expect_report(saved, "--rescue t /data/photos/2026", exit_code: 1, stdout: stdout)
+}
+
+test "the hidden mount's own place gets its steps" with scenarios {
+  saved = """
+    /dev/sda1 / ext4 rw 0 0
+    /dev/sdb1 /data ext4 rw 0 0
+    /dev/sdc1 /data xfs rw 0 0
+    /dev/sdd1 /data/photos ext4 rw 0 0
+    tmpfs /data/db tmpfs rw 0 0
+
+    """
+  stdout = """
+    This report takes line order as mount order.
+
+    Hidden: /data (/dev/sdb1, ext4, line 2)
+      covered at the same place by /data (/dev/sdc1, xfs, line 3)
+
+    Path: /data, if it crosses no symbolic link
+      reaches /data (/dev/sdc1, xfs, line 3)
+      and not, beneath it, /data (/dev/sdb1, ext4, line 2)
+      and not, beneath it, / (/dev/sda1, ext4, line 1)
+
+    To get back /data (/dev/sdb1, ext4, line 2), unmount in this order:
+      /data/db (tmpfs, tmpfs, line 5), whose files may be lost
+      /data/photos (/dev/sdd1, ext4, line 4)
+      /data (/dev/sdc1, xfs, line 3)
+
+    Verdict: 1 of 5 mounts hidden.
+
+    """
+  expect_report(saved, "--rescue t /data", exit_code: 1, stdout: stdout)
+}

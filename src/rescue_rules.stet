@@ -144,6 +144,23 @@ pub proof fn steps_get_the_mount_back(
   }
 }
 
+// Steps never take away a path that works, which is one that reaches a mount closer to it than
+// every hidden one.
+pub proof fn steps_spare_a_working_path(
+  mounts: [Mount],
+  culprits: [Size?],
+  hidden: [Bool],
+  path: Place,
+) {
+  require are_culprits(mounts, culprits), are_hidden(mounts, culprits, hidden)
+  claim if plan(mounts, culprits, hidden, path) returns :get_back(_, _)
+      and replay.find_reached(mounts, path) is some(reached) {
+    any at, mount in mounts {
+      hidden[at] and mount.place.contains(path) and mounts[reached].place.contains(mount.place)
+    }
+  }
+}
+
 spec fn is_left(unmounted: [Batch], at: Int) -> Bool {
   every batch in unmounted { not batch.has(at) }
 }

@@ -16,6 +16,7 @@
 10. Each step belongs to exactly one line, and a line's count is the number that belong to it. A mount that isn't a step is never counted.
 11. Steps that differ in place, source or type never share a line.
 12. A mount point that I paste from the report into bash is one word, names exactly that place, and runs nothing.
+13. I get no steps when PATH already reaches a mount closer than every hidden one that holds it.
 
 ## Other rules
 - When several later mounts cover one, the first is the culprit, since the mount went out of sight then. If the culprit was covered in turn, the report says "itself hidden by", even where that cover is expected.
@@ -41,9 +42,9 @@ With `--rescue`:
 - If any mount was moved, a line under the opening sentence says so, and names the root's line.
 - An expected mount counts among the verdict's mounts, but isn't hidden for the verdict, the exit code or choosing what to get back.
 - A whole option is all that stands between two commas, so `indirect` and `direct=1` aren't `direct`. Types and options are compared byte for byte.
-- The mount to get back is the hidden one at or above PATH that's closest to it, and the latest on a tie. That's so even if PATH now reaches a visible mount that's closer.
+- The mount to get back is the hidden one at or above PATH that's closest to it, and the latest on a tie.
 - The steps are every later mount at or above its place, and every mount made after one of those, at or inside that one's place. They go latest first, except that a repeat moves up to the line that it shares.
 - Steps are repeats if they have the same place, source and type, whatever their options. Sources and types are compared byte for byte, once glibc has decoded them.
 - Two repeats share a line unless a different step was mounted between them, at their place, above it or inside it. That step has to be unmounted between them, by rule 7. The repeats on each side of it still share a line.
 - A line writes its first step in full. A shared one adds the count, with commas from 1,000, and the table's line for its last step. A `tmpfs` or `ramfs` gets the remark that its files may be lost, once, at the end.
-- There are no steps if the verdict is incomplete, if no hidden mount holds PATH, or if / would have to be unmounted. The report gives the first of those reasons that applies.
+- There are no steps if the verdict is incomplete, if no hidden mount holds PATH, if / would have to be unmounted, or if PATH reaches a mount whose place is deeper than that of the one to get back. The report gives the first of those reasons that applies. For the last, it names the hidden mount's place, to give as PATH.

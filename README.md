@@ -42,7 +42,7 @@ A healthy machine's table lists /proc, /sys, /dev and /run before /, and keeps e
 
 - **Boot order.** The root is the first replayed mount on / whose type isn't `rootfs`. Mounts listed before it, except those on /, count as made just after it, in their own order. Without a root, line order stands. Line numbers stay the table's.
 - **Expected covers.** Two kinds of covered mount are listed as `Expected:`, and don't count as hidden for the verdict or the exit code. One is a `rootfs` on /. The other is an `autofs` with the option `direct` or `offset`, whose culprit is at the same place and isn't `autofs`.
-- **Steps.** With PATH, it picks the hidden mount at or above PATH that's closest to it, and the latest on a tie. It lists what to unmount to get that back, and warns of each `tmpfs` or `ramfs`, whose files may be lost. It gives no steps if the verdict is incomplete, if no hidden mount holds PATH, or if / would have to be unmounted.
+- **Steps.** With PATH, it picks the hidden mount at or above PATH that's closest to it, and the latest on a tie. It lists what to unmount to get that back, and warns of each `tmpfs` or `ramfs`, whose files may be lost. It gives no steps if the verdict is incomplete, if no hidden mount holds PATH, or if / would have to be unmounted. Nor does it if PATH already reaches a closer mount than the hidden one, and it then says which PATH to give instead.
 
 For example:
 
@@ -99,7 +99,8 @@ Of the mounts that were read:
 With `--rescue`:
 - The mounts are replayed in boot order as it's given above, and none is lost or made up. The `Exception:` line appears exactly when a mount that isn't on / is listed before the root.
 - Every mount that a later one covers in boot order is listed. It's expected if it's of the two kinds above, and otherwise hidden.
-- The mount to get back is the closest hidden one at or above PATH, and the latest on a tie. Steps are given unless the verdict is incomplete, there's no such mount, or / would have to be unmounted.
+- The mount to get back is the closest hidden one at or above PATH, and the latest on a tie. Steps are given unless the verdict is incomplete, there's no such mount, / would have to be unmounted, or PATH reaches a deeper mount.
+- There are never steps for a PATH that reaches a mount closer than every hidden one that holds it.
 - Each step belongs to exactly one line, and no other mount belongs to any. A shared line gives the number of its steps, and the table's line for the last.
 - Two steps share a line exactly when they have the same place, source and type, and no different step was mounted between them at, above or inside that place. The steps of a line go latest first, and so do the lines, by their first steps.
 - If you follow the lines in order, taking a shared line's steps in a row, each step names the mount then on top at its place, with nothing still mounted inside it. Afterwards PATH reaches the promised mount.

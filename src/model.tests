@@ -185,11 +185,16 @@ fn is_expected(mount: Mounted, culprit: Mounted) -> Bool {
   mount.is_trigger and culprit.point == mount.point and culprit.type_name != "autofs"
 }
 
+fn reached_by(mounts: [Mounted], path: [Name]) -> Mounted? {
+  mounts
+    .filter(mount => mount.culprit is none and is_at_or_above(mount.point, path))
+    .max_by(mount => mount.point.size)
+}
+
 fn path_answer(mounts: [Mounted], path: [Name]) -> Text {
   var text = "Path: {spelled(path)}, if it crosses no symbolic link\n"
   holders = mounts.filter(mount => is_at_or_above(mount.point, path))
-  reached = holders.filter(mount => mount.culprit is none).max_by(mount => mount.point.size)
-    else return "{text}  is on no mount in this table\n"
+  reached = reached_by(mounts, path) else return "{text}  is on no mount in this table\n"
   text.add("  reaches {reached.label()}\n")
   for mount in reverse holders {
     if mount != reached { text.add("  and not, beneath it, {mount.label()}\n") }
@@ -231,6 +236,11 @@ fn steps_answer(mounts: [Mounted], hidden: [Size], path: [Name]) -> Text {
   }
 
   if steps.any(step => step.point.is_empty()) { return "No steps: / would have to be unmounted.\n" }
+  if reached_by(mounts, path) is some(reached) and reached.point.size > mounts[target].point.size {
+    return "No steps: this path reaches a closer mount than the hidden one. "
+      + "To get that back, give {spelled(mounts[target].point)} as PATH.\n"
+  }
+
   var text = "To get back {mounts[target].label()}, unmount in this order:\n"
   for line in shared_lines(steps.reversed()) {
     step = line[0]

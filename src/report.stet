@@ -239,6 +239,8 @@ fn steps_section(
   match rescue.plan(mounts, culprits, hidden, place) {
     :nothing_hidden => "No steps: no hidden mount holds this path.\n"
     :needs_root => "No steps: / would have to be unmounted.\n"
+    :reaches_closer(target) => "No steps: this path reaches a closer mount than the hidden one. "
+      + "To get that back, give {pastable(mounts[target].place)} as PATH.\n"
     :get_back(target, batches) =>
       "To get back {described(mounts[target])}, unmount in this order:\n"
         + step_lines(mounts, batches)

@@ -106,6 +106,10 @@ spec fn steps_answer(
   match rescue.plan(mounts, culprits, hidden, place) {
     :nothing_hidden => "No steps: no hidden mount holds this path.\n"
     :needs_root => "No steps: / would have to be unmounted.\n"
+    :reaches_closer(target) => "No steps: this path reaches a closer mount than the hidden one. "
+      + "To get that back, give "
+      + (if mounts.get(target) is some(mount) { shown_place(mount.place) } else { "" })
+      + " as PATH.\n"
     :get_back(target, batches) => "To get back "
       + (if mounts.get(target) is some(mount) { label(mount) } else { "" })
       + ", unmount in this order:\n"

@@ -8,7 +8,11 @@ import ./repeats { Batch }
 import ./replay { Mount, are_culprits }
 
 // `target` and the steps in each batch are positions in the list of mounts.
-pub type Plan = get_back(target: Size, batches: List<Batch>) | nothing_hidden | needs_root
+pub type Plan =
+  | get_back(target: Size, batches: List<Batch>)
+  | nothing_hidden
+  | needs_root
+  | reaches_closer(target: Size)
 
 // Whether it's by design that `culprit` covers `mount`.
 fn is_expected(mount: Mount, culprit: Mount) -> Bool {
@@ -37,21 +41,26 @@ pub fn plan(mounts: [Mount], culprits: [Size?], hidden: [Bool], path: Place) -> 
   claim match result {
     :nothing_hidden => every at in 0..mounts.size { not is_candidate(mounts, hidden, path, at) }
     :needs_root => any target in 0..mounts.size {
-      is_target(mounts, hidden, path, target) and any step in 0..mounts.size {
-        is_step(mounts, target, step) and mounts[step].place.key == "/"
-      }
+      is_target(mounts, hidden, path, target) and has_step_on_root(mounts, target)
     }
+    :reaches_closer(target) => is_target(mounts, hidden, path, target)
+      and not has_step_on_root(mounts, target)
+      and reaches_deeper(mounts, path, mounts[target])
     :get_back(target, batches) => is_target(mounts, hidden, path, target)
+      and not reaches_deeper(mounts, path, mounts[target])
       and are_batched_steps(mounts, target, batches)
       and every batch in batches {
         every step in batch { mounts[step].place.key != "/" }
       }
   }
 
+  reached = replay.find_reached(mounts, path) else return :nothing_hidden
   target = find_target(mounts, hidden, path) else return :nothing_hidden
   steps = find_steps(mounts, target)
   if steps.any(step => mounts[step].place.is_root()) {
     :needs_root
+  } else if not mounts[reached].place.contains(mounts[target].place) {
+    :reaches_closer(target)
   } else {
     :get_back(target, repeats.gather(mounts, culprits, steps))
   }

@@ -42,7 +42,11 @@ test plan_of {
   "/ /", "/home"                                   => :needs_root
   "/ / /data /data", "/data"                       => :get_back(2, [[3]])
   "/data /data /data", "/data"                     => :get_back(1, [[2]])
-  "/data /data /database /data/a", "/data/a"       => :get_back(0, [[3], [1]])
+  "/data /data /database /data/a", "/data/a"       => :reaches_closer(0)
+  "/data /data /database /data/a", "/data/b"       => :get_back(0, [[3], [1]])
+  "/data / /data/a", "/data/a"                     => :needs_root
+  "/a/b /a /a/b", "/a/b"                           => :get_back(0, [[2], [1]])
+  "/a/b /a /a/b/c", "/a/b/c/d"                     => :reaches_closer(0)
   "/data /data/a /data /data/b", "/data"           => :get_back(0, [[3], [2]])
   "/a/b/c /a/x /a/b /a/y /a/b/z /a /a/y", "/a/b/c" => :get_back(0, [[6], [5], [4], [2]])
   "/a/b/c /a /a/b /a/y", "/a/b/c"                  => :get_back(0, [[3], [2], [1]])

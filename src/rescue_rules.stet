@@ -39,6 +39,18 @@ spec fn is_step(mounts: [Mount], target: Int, at: Int) -> Bool {
   }
 }
 
+spec fn has_step_on_root(mounts: [Mount], target: Int) -> Bool {
+  any step in 0..mounts.size {
+    is_step(mounts, target, step) and mounts[step].place.key == "/"
+  }
+}
+
+// Whether `path` reaches a mount whose place is deeper than that of `mount`, which holds it too.
+spec fn reaches_deeper(mounts: [Mount], path: Place, mount: Mount) -> Bool {
+  replay.find_reached(mounts, path) is some(reached)
+    and mounts[reached].place.key.size > mount.place.key.size
+}
+
 // Every step is listed once, latest first.
 spec fn are_steps(mounts: [Mount], target: Int, steps: [Size]) -> Bool {
   (every step in steps { is_step(mounts, target, step) })
@@ -114,16 +126,16 @@ pub proof fn steps_get_the_mount_back(
   }
 
   if plan(mounts, culprits, hidden, path) returns :get_back(target, batches) {
-    prove every step in 0..mounts.size {
-      every later in step + 1..mounts.size {
-        if is_step(mounts, target, step)
-            and (mounts[later].place.contains(mounts[step].place)
-              or mounts[step].place.contains(mounts[later].place)) {
-          is_step(mounts, target, later)
+    prove every line, batch in batches {
+      every turn, step in batch {
+        every later in step + 1..mounts.size {
+          if repeats.overlap(mounts[step], mounts[later]) {
+            not is_left(batches[..line], later) or batch[..turn].has(later)
+          }
         }
       }
     } by {
-      overlap_is_step(mounts, target, step, later)
+      overlap_goes_first(mounts, target, batches, line, turn, later)
     }
 
     prove every later in target + 1..mounts.size {

@@ -10,8 +10,28 @@ proof fn overlap_is_step(mounts: [Mount], target: Int, step: Int, later: Int) {
   }
 }
 
-// So is every mount after the target that holds the path. One that wasn't would have been covered
-// along with the target, and then it or its culprit would be hidden, and closer to the path.
+// And it's unmounted sooner, on an earlier line or on the same one.
+proof fn overlap_goes_first(
+  mounts: [Mount],
+  target: Int,
+  batches: [Batch],
+  line: Int,
+  turn: Int,
+  later: Int,
+) {
+  require are_batched_steps(mounts, target, batches)
+  require 0 <= line < batches.size, 0 <= turn < batches[line].size
+  require batches[line][turn] < later < mounts.size
+  claim if repeats.overlap(mounts[batches[line][turn]], mounts[later]) {
+    not is_left(batches[..line], later) or batches[line][..turn].has(later)
+  }
+
+  overlap_is_step(mounts, target, batches[line][turn], later)
+}
+
+// Every mount after the target that holds the path is a step. One that wasn't would have been
+// covered along with the target, and then it or its culprit would be hidden, and closer to the
+// path.
 proof fn holder_is_step(
   mounts: [Mount],
   culprits: [Size?],

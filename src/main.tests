@@ -800,3 +800,69 @@ test "the hidden mount's own place gets its steps" with scenarios {
     """
   expect_report(saved, "--rescue t /data", exit_code: 1, stdout: stdout)
 }
+
+test "a disk under a pile of retries is the one to get back" with scenarios {
+  saved = """
+    /dev/sda1 / ext4 rw 0 0
+    /dev/sdb1 /data ext4 rw 0 0
+    nas:/data /data nfs4 rw 0 0
+    nas:/data /data nfs4 rw 0 0
+    nas:/data /data nfs4 rw 0 0
+
+    """
+  stdout = """
+    This report takes line order as mount order.
+
+    Hidden: /data (/dev/sdb1, ext4, line 2)
+      covered at the same place by /data (nas:/data, nfs4, line 3), itself hidden by line 4
+    Hidden: /data (nas:/data, nfs4, line 3)
+      covered at the same place by /data (nas:/data, nfs4, line 4), itself hidden by line 5
+    Hidden: /data (nas:/data, nfs4, line 4)
+      covered at the same place by /data (nas:/data, nfs4, line 5)
+
+    Path: /data, if it crosses no symbolic link
+      reaches /data (nas:/data, nfs4, line 5)
+      and not, beneath it, /data (nas:/data, nfs4, line 4)
+      and not, beneath it, /data (nas:/data, nfs4, line 3)
+      and not, beneath it, /data (/dev/sdb1, ext4, line 2)
+      and not, beneath it, / (/dev/sda1, ext4, line 1)
+
+    To get back /data (/dev/sdb1, ext4, line 2), unmount in this order:
+      /data (nas:/data, nfs4, line 5), 3 times, ending with line 3
+
+    Verdict: 3 of 5 mounts hidden.
+
+    """
+  expect_report(saved, "--rescue t /data", exit_code: 1, stdout: stdout)
+}
+
+test "a tmpfs is never passed over as a copy" with scenarios {
+  saved = """
+    /dev/sda1 / ext4 rw 0 0
+    /dev/sdb1 /data ext4 rw 0 0
+    tmpfs /data tmpfs rw 0 0
+    tmpfs /data tmpfs rw 0 0
+
+    """
+  stdout = """
+    This report takes line order as mount order.
+
+    Hidden: /data (/dev/sdb1, ext4, line 2)
+      covered at the same place by /data (tmpfs, tmpfs, line 3), itself hidden by line 4
+    Hidden: /data (tmpfs, tmpfs, line 3)
+      covered at the same place by /data (tmpfs, tmpfs, line 4)
+
+    Path: /data, if it crosses no symbolic link
+      reaches /data (tmpfs, tmpfs, line 4)
+      and not, beneath it, /data (tmpfs, tmpfs, line 3)
+      and not, beneath it, /data (/dev/sdb1, ext4, line 2)
+      and not, beneath it, / (/dev/sda1, ext4, line 1)
+
+    To get back /data (tmpfs, tmpfs, line 3), unmount in this order:
+      /data (tmpfs, tmpfs, line 4), whose files may be lost
+
+    Verdict: 2 of 4 mounts hidden.
+
+    """
+  expect_report(saved, "--rescue t /data", exit_code: 1, stdout: stdout)
+}

@@ -1,7 +1,7 @@
 // Which steps have to share a line, for the claims in repeats.stet. None of this runs.
 part of repeats
 
-spec fn is_repeat(one: Mount, other: Mount) -> Bool {
+pub spec fn is_repeat(one: Mount, other: Mount) -> Bool {
   one.place == other.place
     and one.source == other.source
     and one.filesystem_type == other.filesystem_type

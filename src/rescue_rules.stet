@@ -21,6 +21,14 @@ spec fn is_candidate(mounts: [Mount], hidden: [Bool], path: Place, at: Int) -> B
   0 <= at < mounts.size and hidden.get(at) == true and mounts[at].place.contains(path)
 }
 
+// Whether two mounts show the same files, as far as a table can tell. Each tmpfs or ramfs has its
+// own.
+spec fn is_copy(mount: Mount, other: Mount) -> Bool {
+  repeats.is_repeat(mount, other)
+    and mount.filesystem_type != "tmpfs"
+    and mount.filesystem_type != "ramfs"
+}
+
 // The mount to get back is the candidate that's closest to `path`, and the latest on a tie.
 spec fn is_target(mounts: [Mount], hidden: [Bool], path: Place, target: Int) -> Bool {
   is_candidate(mounts, hidden, path, target) and every other in 0..mounts.size {
@@ -169,6 +177,24 @@ pub proof fn steps_spare_a_working_path(
       and replay.find_reached(mounts, path) is some(reached) {
     any at, mount in mounts {
       hidden[at] and mount.place.contains(path) and mounts[reached].place.contains(mount.place)
+    }
+  }
+}
+
+// Steps never just uncover the files that the path already reaches, while others are buried at that
+// place.
+pub proof fn steps_uncover_other_files(
+  mounts: [Mount],
+  culprits: [Size?],
+  hidden: [Bool],
+  path: Place,
+) {
+  require are_culprits(mounts, culprits), are_hidden(mounts, culprits, hidden)
+  claim if plan(mounts, culprits, hidden, path) returns :get_back(target, _)
+      and replay.find_reached(mounts, path) is some(reached)
+      and is_copy(mounts[target], mounts[reached]) {
+    every at, mount in mounts {
+      if hidden[at] and mount.place == mounts[target].place { is_copy(mount, mounts[reached]) }
     }
   }
 }

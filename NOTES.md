@@ -42,7 +42,8 @@ With `--rescue`:
 - If any mount was moved, a line under the opening sentence says so, and names the root's line.
 - An expected mount counts among the verdict's mounts, but isn't hidden for the verdict, the exit code or choosing what to get back.
 - A whole option is all that stands between two commas, so `indirect` and `direct=1` aren't `direct`. Types and options are compared byte for byte.
-- The mount to get back is the hidden one at or above PATH that's closest to it, and the latest on a tie.
+- The mount to get back is the hidden one at or above PATH that's closest to it. On a tie, it's the latest that isn't a copy of the mount that PATH reaches, or the latest if they all are. A copy has the same place, source and type, and a `tmpfs` or `ramfs` is never one.
+- If / would have to be unmounted to get back the mount under the copies, there are no steps, not even to another copy.
 - The steps are every later mount at or above its place, and every mount made after one of those, at or inside that one's place. They go latest first, except that a repeat moves up to the line that it shares.
 - Steps are repeats if they have the same place, source and type, whatever their options. Sources and types are compared byte for byte, once glibc has decoded them.
 - Two repeats share a line unless a different step was mounted between them, at their place, above it or inside it. That step has to be unmounted between them, by rule 7. The repeats on each side of it still share a line.

@@ -42,7 +42,7 @@ A healthy machine's table lists /proc, /sys, /dev and /run before /, and keeps e
 
 - **Boot order.** The root is the first replayed mount on / whose type isn't `rootfs`. Mounts listed before it, except those on /, count as made just after it, in their own order. Without a root, line order stands. Line numbers stay the table's.
 - **Expected covers.** Two kinds of covered mount are listed as `Expected:`, and don't count as hidden for the verdict or the exit code. One is a `rootfs` on /. The other is an `autofs` with the option `direct` or `offset`, whose culprit is at the same place and isn't `autofs`.
-- **Steps.** With PATH, it picks the hidden mount at or above PATH that's closest to it, and the latest on a tie. It lists what to unmount to get that back, and warns of each `tmpfs` or `ramfs`, whose files may be lost. It gives no steps if the verdict is incomplete, if no hidden mount holds PATH, or if / would have to be unmounted. Nor does it if PATH already reaches a closer mount than the hidden one, and it then says which PATH to give instead.
+- **Steps.** With PATH, it picks the hidden mount at or above PATH that's closest to it. On a tie, it passes over copies of the mount that PATH reaches, and takes the latest of the rest, or the latest copy if that's all there is. A copy has the same place, source and type, and isn't a `tmpfs` or `ramfs`. It lists what to unmount to get that back, and warns of each `tmpfs` or `ramfs`, whose files may be lost. It gives no steps if the verdict is incomplete, if no hidden mount holds PATH, or if / would have to be unmounted. Nor does it if PATH already reaches a closer mount than the hidden one, and it then says which PATH to give instead.
 
 For example:
 
@@ -99,8 +99,8 @@ Of the mounts that were read:
 With `--rescue`:
 - The mounts are replayed in boot order as it's given above, and none is lost or made up. The `Exception:` line appears exactly when a mount that isn't on / is listed before the root.
 - Every mount that a later one covers in boot order is listed. It's expected if it's of the two kinds above, and otherwise hidden.
-- The mount to get back is the closest hidden one at or above PATH, and the latest on a tie. Steps are given unless the verdict is incomplete, there's no such mount, / would have to be unmounted, or PATH reaches a deeper mount.
-- There are never steps for a PATH that reaches a mount closer than every hidden one that holds it.
+- The mount to get back is the closest hidden one at or above PATH. On a tie, it's the latest that isn't a copy of the one that PATH reaches, or the latest if they all are. Steps are given unless the verdict is incomplete, there's no such mount, / would have to be unmounted, or PATH reaches a deeper mount.
+- There are never steps for a PATH that reaches a mount closer than every hidden one that holds it. Nor do steps uncover a copy of the mount that PATH reaches while anything else is hidden at that place.
 - Each step belongs to exactly one line, and no other mount belongs to any. A shared line gives the number of its steps, and the table's line for the last.
 - Two steps share a line exactly when they have the same place, source and type, and no different step was mounted between them at, above or inside that place. The steps of a line go latest first, and so do the lines, by their first steps.
 - If you follow the lines in order, taking a shared line's steps in a row, each step names the mount then on top at its place, with nothing still mounted inside it. Afterwards PATH reaches the promised mount.
@@ -132,3 +132,5 @@ A copy that was cut exactly between two lines looks whole. So does one that lost
 A damaged line whose source starts with `#` passes for a comment, so its mount is left out with no warning. So is the next line's, if the two ran together.
 
 A mount point that may have been cut short is never blamed, with one limit: a cut line with a bare space, such as `a /data old ext4`, can be blamed, under an incomplete verdict. It reads as a mount on /data that was cut in its options.
+
+Subvolumes or bind mounts of one device have the same source and type, so at one place they look like copies. `--rescue` may then pass over the one that has your files, and list it among the steps.

@@ -225,10 +225,19 @@ fn shared_lines(steps: [Mounted]) -> List<List<Mounted>> {
 
 // `hidden` has the positions of the hidden mounts.
 fn steps_answer(mounts: [Mounted], hidden: [Size], path: [Name]) -> Text {
-  target = hidden
-      .filter(at => is_at_or_above(mounts[at].point, path))
-      .max_by(at => (mounts[at].point.size, at))
+  holders = hidden.filter(at => is_at_or_above(mounts[at].point, path))
+  latest = holders.max_by(at => (mounts[at].point.size, at))
     else return "No steps: no hidden mount holds this path.\n"
+  reached = reached_by(mounts, path) else panic("a hidden mount's culprit holds the path too")
+  tied = holders.filter(at => mounts[at].point == mounts[latest].point)
+  rest = tied.filter(at => {
+    mount = mounts[at]
+    mount.type_name is "tmpfs" | "ramfs"
+      or (mount.point, mount.source, mount.type_name)
+        != (reached.point, reached.source, reached.type_name)
+  })
+
+  target = rest.last() else latest
   var covers = List<Mounted>(), steps = List<Mounted>()
   for mount in mounts[target + 1..] {
     if is_at_or_above(mount.point, mounts[target].point) { covers.push(mount) }
@@ -236,7 +245,7 @@ fn steps_answer(mounts: [Mounted], hidden: [Size], path: [Name]) -> Text {
   }
 
   if steps.any(step => step.point.is_empty()) { return "No steps: / would have to be unmounted.\n" }
-  if reached_by(mounts, path) is some(reached) and reached.point.size > mounts[target].point.size {
+  if reached.point.size > mounts[target].point.size {
     return "No steps: this path reaches a closer mount than the hidden one. "
       + "To get that back, give {spelled(mounts[target].point)} as PATH.\n"
   }

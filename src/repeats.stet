@@ -7,7 +7,7 @@ import ./replay { Mount }
 // The steps that share a line: repeats that can be unmounted in a row, latest first.
 pub type Batch = List<Size>
 
-fn are_repeats(one: Mount, other: Mount) -> Bool {
+pub fn are_repeats(one: Mount, other: Mount) -> Bool {
   claim result == is_repeat(one, other)
 
   one.place.key == other.place.key

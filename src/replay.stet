@@ -11,6 +11,11 @@ pub data Mount {
   is_trigger: Bool = false,  // An automounter mounts a filesystem right on top of it, on demand.
 } where not is_trigger or filesystem_type == "autofs"
 
+// Each such mount holds its own files, and they may be lost when it's unmounted.
+pub fn Mount.is_in_memory(self) -> Bool {
+  @filesystem_type == "tmpfs" or @filesystem_type == "ramfs"
+}
+
 // The culprit is the first later mount at the same place or higher up, if there is one.
 pub spec fn is_culprit(mounts: [Mount], at: Int, culprit: Size?) -> Bool {
   if not 0 <= at < mounts.size { return false }

@@ -92,15 +92,20 @@ pub proof fn no_buried_mount_goes_unreported(
   later: Size,
 ) {
   require at < later < saved.mounts.size, saved.mounts[later].place.contains(saved.mounts[at].place)
-  claim Report.of(saved, query).verdict.exit_code != 0
-  claim Report.of(saved, query).text.bytes.contains("Hidden: " + label(saved.mounts[at]))
+  claim if Report.of(saved, query) returns report {
+    report.verdict.exit_code != 0
+      and report.text.bytes.contains("Hidden: " + label(saved.mounts[at]))
+  }
 
-  culprits = replay.find_culprits(saved.mounts)
-  entry = "Hidden: " + label(saved.mounts[at])
-  prove replay.is_culprit(saved.mounts, at, culprits[at])
-    and not replay.is_culprit(saved.mounts, at, none)
-  hidden = hidden_in(saved.mounts, culprits, false)
-  covered_entry_is_listed(saved.mounts, culprits, hidden, saved.mounts.size, at, entry)
+  if Report.of(saved, query) returns report
+      and replay.find_culprits(saved.mounts) returns culprits {
+    entry = "Hidden: " + label(saved.mounts[at])
+    prove replay.is_culprit(saved.mounts, at, culprits[at])
+      and not replay.is_culprit(saved.mounts, at, none)
+    hidden = hidden_in(saved.mounts, culprits, false)
+    covered_entry_is_listed(saved.mounts, culprits, hidden, saved.mounts.size, at, entry)
+    sections_are_in_layout(saved, saved.mounts, culprits, query, false, report.verdict, entry)
+  }
 }
 
 // In a rescue too, by boot order. Unless the cover is of an expected kind, the mount is called
@@ -140,9 +145,10 @@ pub proof fn no_cover_goes_unreported_in_rescue(
 // And of each line that has a flaw, and that the verdict is incomplete for it.
 pub proof fn no_flaw_goes_unreported(saved: SavedTable, query: Place?, is_rescue: Bool, at: Size) {
   require at < saved.warnings.size
-  claim Report.of(saved, query, is_rescue).text.bytes
-    .contains("Warning: line {saved.warnings[at].line_number} ")
-  claim Report.of(saved, query, is_rescue).text.contains("Verdict: INCOMPLETE")
+  claim if Report.of(saved, query, is_rescue) returns report {
+    report.text.bytes.contains("Warning: line {saved.warnings[at].line_number} ")
+      and report.text.contains("Verdict: INCOMPLETE")
+  }
 
   entry = "Warning: line {saved.warnings[at].line_number} "
   warning_entry_is_listed(saved.warnings, at, entry)
@@ -259,8 +265,7 @@ fn step_lines(mounts: [Mount], batches: [Batch]) -> Text {
       text.add(", {batch.size.with_commas()} times, ending with line {last.line_number}")
     }
 
-    is_in_memory = mount.filesystem_type == "tmpfs" or mount.filesystem_type == "ramfs"
-    text.add(if is_in_memory { ", whose files may be lost\n" } else { "\n" })
+    text.add(if mount.is_in_memory() { ", whose files may be lost\n" } else { "\n" })
   }
 
   text

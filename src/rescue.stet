@@ -55,7 +55,7 @@ pub fn plan(mounts: [Mount], culprits: [Size?], hidden: [Bool], path: Place) -> 
   }
 
   reached = replay.find_reached(mounts, path) else return :nothing_hidden
-  target = find_target(mounts, hidden, path) else return :nothing_hidden
+  target = find_target(mounts, hidden, path, reached) else return :nothing_hidden
   steps = find_steps(mounts, target)
   if steps.any(step => mounts[step].place.is_root()) {
     :needs_root
@@ -66,7 +66,14 @@ pub fn plan(mounts: [Mount], culprits: [Size?], hidden: [Bool], path: Place) -> 
   }
 }
 
-fn find_target(mounts: [Mount], hidden: [Bool], path: Place) -> Size? {
+fn are_copies(one: Mount, other: Mount) -> Bool {
+  claim result == is_copy(one, other)
+
+  repeats.are_repeats(one, other) and not one.is_in_memory()
+}
+
+fn find_target(mounts: [Mount], hidden: [Bool], path: Place, reached: Size) -> Size? {
+  proved require reached_by(mounts, path) == reached
   claim match result {
     some(target) => is_target(mounts, hidden, path, target)
     none => every at in 0..mounts.size { not is_candidate(mounts, hidden, path, at) }
@@ -74,8 +81,24 @@ fn find_target(mounts: [Mount], hidden: [Bool], path: Place) -> Size? {
 
   var target: Size? = none
   for at, mount in mounts {
+    invariant if target is some(best) { best < at and is_candidate(mounts, hidden, path, best) }
+    invariant every done in 0..at {
+      if is_candidate(mounts, hidden, path, done) {
+        target is some(best) and is_preferred(mounts, path, best, done)
+      }
+    }
+
     if not hidden[at] or not mount.place.contains(path) { continue }
-    if target is some(best) and not mounts[best].place.contains(mount.place) { continue }
+    if target is some(best) {
+      if not mounts[best].place.contains(mount.place) { continue }
+
+      // Getting back a copy would only show the same files again.
+      is_passed_over = mounts[best].place.key == mount.place.key
+        and are_copies(mount, mounts[reached])
+        and not are_copies(mounts[best], mounts[reached])
+      if is_passed_over { continue }
+    }
+
     target = at
   }
 

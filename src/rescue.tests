@@ -53,6 +53,28 @@ test plan_of {
   "/a/b /a /a /a/x /a/y /a/x", "/a/b"              => :get_back(0, [[5, 3], [4], [2, 1]])
 }
 
+// Takes a source, a mount point and a type for each line, and gives the plan for /d/x.
+fn plan_among(lines: Str) -> Plan {
+  mounts = SavedTable.read(lines.split(';').map(line => "{line} rw 0 0\n").join("")).mounts
+  place = Place.parse("/d/x") else panic("the path isn't absolute")
+  culprits = replay.find_culprits(mounts)
+  plan(mounts, culprits, find_hidden(mounts, culprits), place)
+}
+
+test plan_among {
+  "a /d t; b /d t; n /d t; n /d t"       => :get_back(1, [[3, 2]])
+  "n /d t; a /d t; n /d t; n /d t"       => :get_back(1, [[3, 2]])
+  "a /d t; n /d u; n /d t; n /d t"       => :get_back(1, [[3, 2]])
+  "a /d t; b /d t; b /d t; n /d t"       => :get_back(2, [[3]])
+  "a /d t; n /d ramfs; n /d ramfs"       => :get_back(1, [[2]])
+  "a /d t; n /d devtmpfs; n /d devtmpfs" => :get_back(0, [[2, 1]])
+  "a /d t; b /d t; n /d/x t; n /d/x t"   => :get_back(2, [[3]])
+  "a /d/x t; n /d/x t; n /d t"           => :get_back(1, [[2]])
+  "a /d/x t; b /d t; n /d/x t; n /d/x t" => :get_back(0, [[3, 2], [1]])
+  "a /d t; r / t; n /d t; n /d t"        => :needs_root
+  "a /d t; n /d t; n /d t; p /d/x t"     => :reaches_closer(1)
+}
+
 // Unmounts `steps` as the kernel would, and gives the mount that `path` then reaches. Gives none if
 // a step isn't on top at its place, or still has a mount attached to it.
 fn follow(points: [Names], steps: [Size], path: [Name]) -> Size? {

@@ -29,13 +29,35 @@ spec fn is_copy(mount: Mount, other: Mount) -> Bool {
     and mount.filesystem_type != "ramfs"
 }
 
-// The mount to get back is the candidate that's closest to `path`, and the latest on a tie.
+// A path reaches the last mount that holds it.
+spec fn reached_by(mounts: [Mount], path: Place) -> Int? {
+  mounts.find_last_where(mount => mount.place.contains(path))
+}
+
+spec fn is_copy_of_reached(mounts: [Mount], path: Place, mount: Mount) -> Bool {
+  reached_by(mounts, path) is some(reached) and is_copy(mount, mounts[reached])
+}
+
+// Of two candidates, the one that's closer to `path` is preferred. On a tie, it's the one that
+// isn't a copy of the mount that `path` reaches, and failing that the later one.
+spec fn is_preferred(mounts: [Mount], path: Place, at: Int, other: Int) -> Bool {
+  if not (0 <= at < mounts.size and 0 <= other < mounts.size) { return false }
+  if mounts[at].place != mounts[other].place {
+    return mounts[at].place.key.size > mounts[other].place.key.size
+  }
+
+  is_other_a_copy = is_copy_of_reached(mounts, path, mounts[other])
+  if is_copy_of_reached(mounts, path, mounts[at]) == is_other_a_copy {
+    at >= other
+  } else {
+    is_other_a_copy
+  }
+}
+
+// The mount to get back is the candidate that's preferred to all the rest.
 spec fn is_target(mounts: [Mount], hidden: [Bool], path: Place, target: Int) -> Bool {
   is_candidate(mounts, hidden, path, target) and every other in 0..mounts.size {
-    if is_candidate(mounts, hidden, path, other) {
-      mounts[other].place.key.size < mounts[target].place.key.size
-        or (mounts[other].place == mounts[target].place and other <= target)
-    }
+    if is_candidate(mounts, hidden, path, other) { is_preferred(mounts, path, target, other) }
   }
 }
 
@@ -55,7 +77,7 @@ spec fn has_step_on_root(mounts: [Mount], target: Int) -> Bool {
 
 // Whether `path` reaches a mount whose place is deeper than that of `mount`, which holds it too.
 spec fn reaches_deeper(mounts: [Mount], path: Place, mount: Mount) -> Bool {
-  replay.find_reached(mounts, path) is some(reached)
+  reached_by(mounts, path) is some(reached)
     and mounts[reached].place.key.size > mount.place.key.size
 }
 

@@ -37,3 +37,15 @@ check 50000 1 'mount(i <= 50000 ? "/data" : "/database/" i)'
 
 # The root comes last, so every other mount is moved.
 check 99998 99998 'mount(i == 1 ? "/data" : i < 99999 ? "/data/" i : "/")'
+
+# A disk under a pile of copies of one share.
+awk 'BEGIN {
+  print "/dev/sdb1 /data ext4 rw 0 0"
+  for (i = 1; i < 100000; i++) print "nas:/data /data nfs4 rw 0 0"
+}' > table
+plain=$(time_run table /data)
+rescue=$(time_run --rescue table /data)
+if ! grep -q ', 99,999 times, ending with line 2$' out || [ "$rescue" -gt $((3 * plain + 1000)) ]; then
+  echo "copies: took $rescue ms, and the plain report $plain ms, and ended: $(tail -n 4 out)"
+  exit 1
+fi

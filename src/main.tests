@@ -866,3 +866,27 @@ test "a tmpfs is never passed over as a copy" with scenarios {
     """
   expect_report(saved, "--rescue t /data", exit_code: 1, stdout: stdout)
 }
+
+test "a line whose source may start with # gets a warning, whatever follows" with scenarios {
+  saved = """
+    /dev/sda1 / ext4 rw 0 0
+    # /etc/mtab, saved on Monday
+    #saved by hand
+    /dev/sdb1 /data/photos ext4 rw 0 0
+    #x /data 9p rw,path=C:\\Program Files 0 0
+    #x /data tmpfs rw
+    #x /da
+
+    """
+  stdout = """
+    This report takes line order as mount order.
+
+    Warning: line 5 reads as a comment, but may be a mount whose source starts with #. It was left out.
+    Warning: line 6 reads as a comment, but may be a mount whose source starts with #. It was left out.
+    Warning: line 7 reads as a comment, but may be a mount whose source starts with #. It was left out.
+
+    Verdict: INCOMPLETE. 0 of 2 mounts hidden, going only by what could be read.
+
+    """
+  expect_report(saved, "t", exit_code: 3, stdout: stdout)
+}

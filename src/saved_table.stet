@@ -31,6 +31,14 @@ const blanks = ascii_set(" \t")  // getmntent_r splits a line at these alone.
 const named_field_count = 4
 const whole_field_count = 6  // Two numbers, for dump and fsck, follow the named fields.
 
+// Whether a line has to be accounted for. One that reads as a comment does if it could start with a
+// source and a mount point. A source of # alone is let off, since that's how most comments start.
+spec fn may_be_mount(line: [u8]) -> Bool {
+  words = line.split_where(byte => byte is ' ' | '\t').filter(word => word.size > 0)
+  not is_blank_or_comment(line)
+    or (words.size >= 2 and words[0] != "#" and words[1].starts_with("/"))
+}
+
 // The mounts that some lines gave, in order.
 spec fn mounts_from(reads: [CallOf<read_line>]) -> [Mount] {
   reads.filter_map(call => call.result?.mount)
@@ -84,7 +92,7 @@ pub fn SavedTable.read(contents: [u8], max_line_bytes: Int = mntent.max_line_byt
   }
 
   claim every at, line in contents.line_list() {
-    is_blank_or_comment(line)
+    not may_be_mount(line)
       or result.mounts.any(mount => mount.line_number == at + 1)
       or result.warnings.any(warning => warning.line_number == at + 1)
   }
@@ -119,7 +127,7 @@ pub fn SavedTable.read(contents: [u8], max_line_bytes: Int = mntent.max_line_byt
 
 fn read_line(line: [u8], line_number: Int, max_line_bytes: Int) -> Reading {
   // No entry is dropped silently.
-  claim result.mount is not none or result.flaw is not none or is_blank_or_comment(line)
+  claim result.mount is not none or result.flaw is not none or not may_be_mount(line)
   claim if result.mount is some(mount) { mount.line_number == line_number }
 
   // Any other line goes whole to the C library, and what comes back is judged by `check_entry`.

@@ -7,7 +7,7 @@
 1. Without `--rescue`, a mount is called hidden exactly when a later line mounts something at the same place or higher up, and the first such line is named as the culprit.
 2. A mount on /data is never blamed for hiding /database, and mounting inside a filesystem never hides that filesystem.
 3. The filesystem that I'm told a path reaches is never a hidden one, and no visible mount is closer to the path.
-4. If a line may have been cut short or lacks a mount point, I'm told that the verdict is incomplete. No entry is dropped silently.
+4. If a line may have been cut short or lacks a mount point, I'm told that the verdict is incomplete. No entry is dropped silently. The limit is that a line whose source starts with `#` can pass for a comment, if it's cut before its mount point or its source is `#` alone.
 5. A mount point that may have been cut short is never blamed for anything, even if its line runs into the next. The limit is that a cut line with a bare space, such as `a /data old ext4`, can be blamed, under an incomplete verdict.
 6. Every report says that it takes line order as mount order.
 7. If I follow the steps of `--rescue` in order, taking those of a shared line in a row, each names the mount then on top at its place, with nothing still mounted inside it. Afterwards PATH reaches the mount that I was promised. No step is needless.
@@ -22,7 +22,7 @@
 - When several later mounts cover one, the first is the culprit, since the mount went out of sight then. If the culprit was covered in turn, the report says "itself hidden by", even where that cover is expected.
 - A later mount on `/` hides everything before it. Without `--rescue`, the report adds a note whenever it blames `/` for a mount below it, since that may have been moved there at boot. With `--rescue`, it never does.
 - A line without its two closing numbers may have been cut short, so it gets a warning.
-- A comment of six words, with an absolute path second and two numbers last, such as `#x /data tmpfs rw 0 0`, is left out with a warning, since older kernels write that for a source that starts with `#`. So is an entry that was commented out by hand, unless a space follows the `#`.
+- A line whose first word is `#` with more joined to it, and whose second starts with `/`, is left out with a warning that it may be a mount, since older kernels write that for a source that starts with `#`. So is an entry that was commented out by hand, unless a space follows the `#`. If the first word is `#` alone, the line also has to have six words and end in two numbers, as `# /data tmpfs rw 0 0` does. A line with a zero byte gets the warning for that instead.
 - A mount with an empty source is left out, with a warning that it has no absolute mount point, since glibc takes its type for its mount point.
 - `\043` in a source isn't decoded unless glibc does so. With glibc 2.36 the report has `\134043`.
 - A line that stops after its type has begun, even one of three or four words, is replayed with a warning. The kernel writes a space as `\040`, so its mount point is taken as whole.

@@ -81,7 +81,8 @@ The proofs run from the bytes that were read to the printed report and the exit 
 
 Reading the table:
 - Each line is read once, in order, under its own number. Every line's mount and warning is kept, in that order, and the only other warning is for a missing last line ending.
-- Each line gives a mount or a warning, unless it's blank or reads as a `#` comment. It goes whole to C, unless it holds a zero byte or is too long. If so, or if C skips it, it's left out with a warning.
+- Each line gives a mount or a warning, unless it's blank or reads as a `#` comment. Any other line goes whole to C, unless it holds a zero byte or is too long. If so, or if C skips it, it's left out with a warning.
+- A line whose first word is `#` with more joined to it, and whose second starts with `/`, is left out with a warning, whatever follows.
 
 Of the fields that C returns for a line:
 - The line is replayed exactly when its mount point is absolute, a type that doesn't start with `/` follows it, and nothing but up to two numbers follows its options. So a mount point at which the line stops is never blamed.
@@ -113,7 +114,7 @@ Of the report:
 
 ## What's only tested
 - **The C code and glibc's parsing.** The proofs allow any fields that fit in the line, so only tests show that they're the line's own, with escapes such as `\040` decoded.
-- **Telling a comment from a mount whose source starts with `#`,** which gets a warning.
+- **That other comments get no warning,** except one that looks like a whole line whose source is `#` alone.
 - **The command line:** how it's parsed into TABLE, PATH and `--rescue`, that a right one gets a report, and that a wrong one exits with 2.
 - **That the program reads TABLE itself,** from its first byte to its last.
 - **Some wording:** the sentence for each flaw, and the note on `/`. When they appear is proved.
@@ -129,7 +130,7 @@ It's checked on every call that the fields from C are no longer, in all, than th
 ## What can't be noticed
 A copy that was cut exactly between two lines looks whole. So does one that lost a stretch of bytes, if what's left still has the shape of a whole line.
 
-A damaged line whose source starts with `#` passes for a comment, so its mount is left out with no warning. So is the next line's, if the two ran together.
+A line whose source starts with `#` can pass for a comment if it's cut before its mount point. So can one whose source is `#` alone, unless it has six words and ends in two numbers. Its mount is then left out with no warning, and so is the next line's, if the two ran together.
 
 A mount point that may have been cut short is never blamed, with one limit: a cut line with a bare space, such as `a /data old ext4`, can be blamed, under an incomplete verdict. It reads as a mount on /data that was cut in its options.
 

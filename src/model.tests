@@ -24,6 +24,9 @@ pub table Kind  | text: Str                             | is_replayed: Bool | wa
   blank         | " "                                   | false             | ""
   comment       | "# dev POINT fs rw 0 0"               | false             | ""
   hash_source   | "#dev POINT fs rw 0 0"                | false             | may_be_entry
+  hash_cut      | "#dev POINT"                          | false             | may_be_entry
+  hash_spaced   | "#dev POINT fs rw old 0 0"            | false             | may_be_entry
+  path_comment  | "# POINT as saved"                    | false             | ""
   one_number    | "dev POINT fs rw 0"                   | true              | lacks_fields
   no_options    | "dev POINT fs"                        | true              | lacks_fields
   no_type       | "dev POINT"                           | false             | "ends at its mount point, which may have been cut short"

@@ -172,10 +172,16 @@ fn is_blank_or_comment(line: [u8]) -> Bool {
 }
 
 // Whoever mounts a filesystem may start its source with #, and older kernels write that as it is.
-// Only its shape tells such a line from a comment.
+// Only its shape tells such a line from a comment. Most comments start with # alone, so there it
+// takes the shape of a whole line.
 fn is_shaped_like_entry(line: [u8]) -> Bool {
-  [_, mount_point, _, _, dump, fsck] = words_of(line) else return false
-  mount_point.starts_with("/") and dump.to_int() is not none and fsck.to_int() is not none
+  words = words_of(line)
+  [source, mount_point, ..] = words else return false
+  if not mount_point.starts_with("/") { return false }
+  if source != "#" { return true }
+
+  [_, _, _, _, dump, fsck] = words else return false
+  dump.to_int() is not none and fsck.to_int() is not none
 }
 
 // getmntent_r accepts any line. It returns an empty text for a missing field, and says nothing of

@@ -30,6 +30,12 @@ test summary {
   "a /b c d 0 0"                            => "1:/b 1:no_line_ending"
   "a /b c d 0 0\n# no"                      => "1:/b 2:no_line_ending"
   "# /data tmpfs rw 0 0\n"                  => "1:may_be_entry"
+  " \t#x\t/\n"                              => "1:may_be_entry"
+  "## /etc/mtab, saved on Monday\n"         => "1:may_be_entry"
+  "#x /mnt tmpfs rc /data xfs rw 0 0\n"     => "1:may_be_entry"
+  "#x /data\0\n"                            => "1:zero_byte"
+  "#x\n#x data /b c 0 0\n"                  => ""
+  "# /data tmpfs rw\n"                      => ""
   "# a /data tmpfs rw 0 0\n"                => ""
   "# /proc/mounts as saved at boot\n"       => ""
   "# saved on January 6 2027\n"             => ""

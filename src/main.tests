@@ -890,3 +890,29 @@ test "a line whose source may start with # gets a warning, whatever follows" wit
     """
   expect_report(saved, "t", exit_code: 3, stdout: stdout)
 }
+
+test "a line with a number or a comment for its type isn't blamed" with scenarios {
+  saved = """
+    /dev/sda1 / ext4 rw 0 0
+    /dev/sdb1 /data/photos ext4 rw 0 0
+    /dev/sdc1 /data 0 0
+    /dev/sdc1 /data  # note
+    /dev/sdd1 /mnt/a ext4 rw 0 0
+    host /mnt 9p
+
+    """
+  stdout = """
+    This report takes line order as mount order.
+
+    Hidden: /mnt/a (/dev/sdd1, ext4, line 5)
+      covered higher up by /mnt (host, 9p, line 6)
+
+    Warning: line 3 has stray fields, so its mount point may have been split or cut short. It was left out.
+    Warning: line 4 has stray fields, so its mount point may have been split or cut short. It was left out.
+    Warning: line 6 lacks its last fields, so it may have been cut short. It was replayed.
+
+    Verdict: INCOMPLETE. 1 of 4 mounts hidden, going only by what could be read.
+
+    """
+  expect_report(saved, "t", exit_code: 3, stdout: stdout)
+}

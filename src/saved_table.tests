@@ -80,6 +80,30 @@ test "wherever two lines are cut and run together, no mount point is made up" {
   }
 }
 
+test "a mount point is never trusted if only numbers or a comment are left after it" (
+  dump: u64,
+  fsck: u64,
+  note: Text,
+) {
+  comment = "#" + note.replace("\n", " ").replace("\0", " ")
+  endings = [
+    "{dump} {fsck}",
+    "{fsck}",
+    "0{dump}{fsck}",
+    comment,
+    "{dump} {fsck} {comment}",
+    "# a 0 0",
+  ]
+  cut = whole_line[..each("/dev/sdb1 /".size..=`/dev/sdb1 /database\040old`.size)]
+  for ending in endings {
+    for gap in [" ", "\t", "  "] {
+      saved = SavedTable.read("{cut}{gap}{ending}\n")
+      expect saved.mounts.is_empty()
+      expect saved.warnings == [Warning { line_number: 1, flaw: :stray_fields, is_replayed: false }]
+    }
+  }
+}
+
 test "whatever a mount's source, it's replayed or the verdict is incomplete" {
   // The kernel writes a blank or a line ending in octal, and any other first byte may be bare.
   first = [u8(each(1..256))].filter(byte => byte is not ' ' | '\t' | '\n')

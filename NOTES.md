@@ -8,7 +8,7 @@
 2. A mount on /data is never blamed for hiding /database, and mounting inside a filesystem never hides that filesystem.
 3. The filesystem that I'm told a path reaches is never a hidden one, and no visible mount is closer to the path.
 4. If a line may have been cut short or lacks a mount point, I'm told that the verdict is incomplete. No entry is dropped silently. The limit is that a line whose source starts with `#` can pass for a comment, if it's cut before its mount point or its source is `#` alone.
-5. A mount point that may have been cut short is never blamed for anything, even if its line runs into the next. The limit is that a cut line with a bare space, such as `a /data old ext4`, can be blamed, under an incomplete verdict.
+5. A mount point that may have been cut short is never blamed for anything, even if its line runs into the next. The limit is that a damaged line that still seems to have a type, such as `a /data old ext4`, can be blamed. The verdict is then incomplete, unless what's left looks like a whole line.
 6. Every report says that it takes line order as mount order.
 7. If I follow the steps of `--rescue` in order, taking those of a shared line in a row, each names the mount then on top at its place, with nothing still mounted inside it. Afterwards PATH reaches the mount that I was promised. No step is needless.
 8. With `--rescue`, every mount that a later one covers in boot order is listed, as hidden or as expected, and the first such one is named as the culprit. Only two kinds are ever expected: a `rootfs` on /, and an `autofs` with `direct` or `offset` as a whole option, whose culprit is at the same place and isn't `autofs`.
@@ -25,8 +25,8 @@
 - A line whose first word is `#` with more joined to it, and whose second starts with `/`, is left out with a warning that it may be a mount, since older kernels write that for a source that starts with `#`. So is an entry that was commented out by hand, unless a space follows the `#`. If the first word is `#` alone, the line also has to have six words and end in two numbers, as `# /data tmpfs rw 0 0` does. A line with a zero byte gets the warning for that instead.
 - A mount with an empty source is left out, with a warning that it has no absolute mount point, since glibc takes its type for its mount point.
 - `\043` in a source isn't decoded unless glibc does so. With glibc 2.36 the report has `\134043`.
-- A line that stops after its type has begun, even one of three or four words, is replayed with a warning. The kernel writes a space as `\040`, so its mount point is taken as whole.
-- A line is left out, with a warning, if it stops at its mount point, if that doesn't start with `/`, if its type does, if it holds a zero byte, or if anything but up to two numbers follows its options.
+- A line that stops after its type has begun, even one of three or four words, is replayed with a warning, unless the next rule leaves it out. So `a /data 9p` is replayed, and `a /data 9` isn't. The kernel writes a space as `\040`, so its mount point is taken as whole.
+- A line is left out, with a warning, if it stops at its mount point, if that doesn't start with `/`, if its type is all digits or starts with `/` or `#`, if it holds a zero byte, or if anything but up to two numbers follows its options.
 - A line that glibc won't return is left out, with a warning. That's an autofs mount with the option `ignore`, or a line of about 2 GiB or more. A shorter line is never cut to fit a buffer.
 - A table whose last line has no line ending, or that has no mounts, gives an incomplete verdict.
 - Blank lines and other `#` comments are skipped, but count in line numbers. Lines may end in CR LF.

@@ -85,7 +85,7 @@ Reading the table:
 - A line whose first word is `#` with more joined to it, and whose second starts with `/`, is left out with a warning, whatever follows.
 
 Of the fields that C returns for a line:
-- The line is replayed exactly when its mount point is absolute, a type that doesn't start with `/` follows it, and nothing but up to two numbers follows its options. So a mount point at which the line stops is never blamed.
+- The line is replayed exactly when its mount point is absolute, a type follows it, and nothing but up to two numbers follows its options. A field that's all digits, or starts with `/` or `#`, is no type. So a mount point at which the line stops is never blamed.
 - It passes without a warning exactly when it's replayed, has options, and ends in both numbers. A warning names a flaw that the line has.
 - Its mount has that source, mount point and type, and the line's number. It's taken for an automount's trigger exactly when its type is `autofs` and `direct` or `offset` is a whole option.
 
@@ -132,6 +132,6 @@ A copy that was cut exactly between two lines looks whole. So does one that lost
 
 A line whose source starts with `#` can pass for a comment if it's cut before its mount point. So can one whose source is `#` alone, unless it has six words and ends in two numbers. Its mount is then left out with no warning, and so is the next line's, if the two ran together.
 
-A mount point that may have been cut short is never blamed, with one limit: a cut line with a bare space, such as `a /data old ext4`, can be blamed, under an incomplete verdict. It reads as a mount on /data that was cut in its options.
+A mount point that may have been cut short is never blamed, with one limit: a damaged line that still seems to have a type can be blamed. `a /data old ext4` has a bare space, and `a /data rw 0 0` lost its middle, but each reads as a mount on /data that lacks its last fields. The verdict is then incomplete, unless what's left has the shape of a whole line.
 
 Subvolumes or bind mounts of one device have the same source and type, so at one place they look like copies. `--rescue` may then pass over the one that has your files, and list it among the steps.

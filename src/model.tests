@@ -34,6 +34,8 @@ pub table Kind  | text: Str                             | is_replayed: Bool | wa
   relative      | "dev .POINT fs rw 0 0"                | false             | "has no mount point that starts with /"
   three_numbers | "dev POINT fs rw 0 0 0"               | false             | has_strays
   bare_space    | "dev POINT old fs rw 0"               | false             | has_strays
+  no_middle     | "dev POINT 0 0"                       | false             | has_strays
+  into_comment  | "dev POINT  # note"                   | false             | has_strays
   zero_byte     | "dev POINT\0 fs rw 0 0"               | false             | "holds a zero byte, so it may have been cut short"
   ignored       | "dev POINT autofs ignore 0 0"         | false             | is_ignored
 }

@@ -184,6 +184,11 @@ fn is_shaped_like_entry(line: [u8]) -> Bool {
   dump.to_int() is not none and fsck.to_int() is not none
 }
 
+// Whether a field could be a type. A mount point, a comment or a closing number couldn't.
+spec fn may_be_type(field: [u8]) -> Bool {
+  field.size > 0 and field[0] is not '/' | '#' and any byte in field { byte is not '0'..='9' }
+}
+
 // getmntent_r accepts any line. It returns an empty text for a missing field, and says nothing of
 // what follows the options, so that part is judged by the line's own `words`.
 fn check_entry(entry: Entry, words: [[u8]], line_number: Int) -> Reading {
@@ -195,11 +200,10 @@ fn check_entry(entry: Entry, words: [[u8]], line_number: Int) -> Reading {
   }
 
   // A line is replayed exactly when a type follows its absolute mount point, and nothing but up to
-  // two numbers follows its options. No type starts with a slash.
+  // two numbers follows its options.
   claim (result.mount is not none)
     == (entry.mount_point.starts_with("/")
-      and entry.filesystem_type.size > 0
-      and entry.filesystem_type[0] != '/'
+      and may_be_type(entry.filesystem_type)
       and words.size <= 6
       and every at in 4..words.size { words[at].to_int() is not none })
 
@@ -218,7 +222,8 @@ fn check_entry(entry: Entry, words: [[u8]], line_number: Int) -> Reading {
     some(:no_mount_point) => entry.mount_point.size == 0
     some(:relative_mount_point) => entry.mount_point.size > 0 and entry.mount_point[0] != '/'
     some(:ends_at_mount_point) => entry.mount_point.size > 0 and entry.filesystem_type.size == 0
-    some(:stray_fields) => entry.filesystem_type.starts_with("/")
+    some(:stray_fields) => (entry.filesystem_type.size > 0
+        and not may_be_type(entry.filesystem_type))
       or words.size > 6
       or any at in 4..words.size { words[at].to_int() is none }
     some(:missing_fields) => words.size < 6 or entry.options.size == 0
@@ -228,8 +233,7 @@ fn check_entry(entry: Entry, words: [[u8]], line_number: Int) -> Reading {
   // A line passes without a warning exactly when it has an absolute mount point and is whole.
   claim (result.flaw is none)
     == (entry.mount_point.starts_with("/")
-      and entry.filesystem_type.size > 0
-      and entry.filesystem_type[0] != '/'
+      and may_be_type(entry.filesystem_type)
       and entry.options.size > 0
       and words.size == 6
       and words[4..].all(word => word.to_int() is not none))
@@ -241,8 +245,10 @@ fn check_entry(entry: Entry, words: [[u8]], line_number: Int) -> Reading {
   if entry.filesystem_type.size == 0 { return Reading { flaw: :ends_at_mount_point } }
 
   // So it may here: if a line is cut there and runs into the next, that one's mount point lands in
-  // the place of the type.
-  if entry.filesystem_type.starts_with("/") { return Reading { flaw: :stray_fields } }
+  // the place of the type. If it loses its middle, a comment or a closing number does.
+  if entry.filesystem_type[0] is '/' | '#' or entry.filesystem_type.all(byte => byte.is_digit()) {
+    return Reading { flaw: :stray_fields }
+  }
 
   // Or it was "/data old", with a bare space.
   numbers = words[min(named_field_count, words.size)..]

@@ -25,6 +25,10 @@ test summary {
   "a /data ext4 rw 0 x\n"                   => "1:stray_fields"
   "a /data old ext4 rw\n"                   => "1:stray_fields"
   "a /datatmpfs /tmp tmpfs rw 0 0\n"        => "1:stray_fields"
+  "a /data 0 rw 0 0\n"                      => "1:stray_fields"
+  "a /data #x rw 0 0\n"                     => "1:stray_fields"
+  "a /data 9p rw 0 0\nb /b -1 rw 0 0\nc /c x# rw 0 0\n" => "1:/data 2:/b 3:/c"
+  "a data 0 0\n"                            => "1:relative_mount_point"
   "a /data\0base c d 0 0\n"                 => "1:zero_byte"
   "# note\0\0a /b c d 0 0\n"                => "1:zero_byte"
   "a /b c d 0 0"                            => "1:/b 1:no_line_ending"

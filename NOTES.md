@@ -1,7 +1,7 @@
 # Notes
 
 ## Open questions about the spec
-- Is it right that repeats keep separate lines where sharing one would break rule 7? The ticket on counting repeats has them all share a line, which is unmounted "so many times in a row". But after mounts on /data, /data/cache and /data again, the second unmount of /data would find /data/cache still inside it. And after shares A, B and A on /data, it would take B. I kept rule 7, so a script that mounts /data and then /data/a on each try still gets a line for each mount.
+None.
 
 ## Rules that must always hold
 1. Without `--rescue`, a mount is called hidden exactly when a later line mounts something at the same place or higher up, and the first such line is named as the culprit.

@@ -324,7 +324,7 @@ fn pastable(place: Place) -> Text {
   path = place.path()
   text = with_octal(path)
   if text.bytes == path and not path.any(byte => shell_specials.has(byte)) {
-    return printable(path)
+    return if path.has(' ') { "\"{text}\"" } else { text }
   }
 
   "$'" + text.replace("'", `\047`) + "'"

@@ -5,13 +5,14 @@ import ./model { Filesystem, Kind, Line, MadeUpTable, Names, Spot }
 const after_reboot: Str = embed "../samples/after-reboot.mounts"
 const damaged: Str = embed "../samples/damaged.mounts"
 
-fn with_tool(scene: fn()) {
-  scenarios.run(
-    main,
-    autostart: false,
-    files: [("after-reboot", after_reboot), ("damaged", damaged)],
-    scene,
-  )
+// Runs the command with `saved` in the file t, and `input` on standard input.
+fn run_tool(arguments: Str, saved: Str = "", input: Str = "") -> CommandResult {
+  var ran = CommandResult {}
+  scenarios.run(main, autostart: false, files: [("t", saved)], () => {
+    ran = run_command(arguments, input: input)
+  })
+
+  ran
 }
 
 test "hidden mounts are listed with their culprits" with scenarios {
@@ -26,9 +27,7 @@ test "hidden mounts are listed with their culprits" with scenarios {
     Verdict: 2 of 8 mounts hidden.
 
     """
-  with_tool(() => {
-    expect run_command("after-reboot") == CommandResult { exit_code: 1, stdout }
-  })
+  expect run_tool("t", after_reboot) == CommandResult { exit_code: 1, stdout }
 }
 
 test "a damaged table gives an incomplete verdict, and blames no cut line" with scenarios {
@@ -43,31 +42,25 @@ test "a damaged table gives an incomplete verdict, and blames no cut line" with 
     Verdict: INCOMPLETE. 0 of 3 mounts hidden, going only by what could be read.
 
     """
-  with_tool(() => {
-    expect run_command("damaged") == CommandResult { exit_code: 3, stdout }
-  })
+  expect run_tool("t", damaged) == CommandResult { exit_code: 3, stdout }
 }
 
 test "only a whole table with nothing hidden exits with 0" with scenarios {
   opening = "This report takes line order as mount order.\n\n"
-  with_tool(() => {
-    expect run_command("-", input: "sda / ext4 rw 0 0\n")
-      == CommandResult { stdout: "{opening}Verdict: 0 of 1 mount hidden.\n" }
-    expect run_command("-", input: "") == CommandResult {
-      exit_code: 3,
-      stdout: "{opening}Verdict: INCOMPLETE. No mount could be read from the table.\n",
-    }
+  expect run_tool("-", input: "sda / ext4 rw 0 0\n")
+    == CommandResult { stdout: "{opening}Verdict: 0 of 1 mount hidden.\n" }
+  expect run_tool("-", input: "") == CommandResult {
+    exit_code: 3,
+    stdout: "{opening}Verdict: INCOMPLETE. No mount could be read from the table.\n",
+  }
 
-    expect run_command("-", input: "a / t o 0 0\nb / t o 0 0\nc\n").exit_code == 3
-  })
+  expect run_tool("-", input: "a / t o 0 0\nb / t o 0 0\nc\n").exit_code == 3
 }
 
 test "a missing table is an error" with scenarios {
-  with_tool(() => {
-    expect run_command("x")
-      == CommandResult { exit_code: 2, stderr: "buried-mounts: \"x\": no such file or folder\n" }
-    expect run_command("").exit_code == 2
-  })
+  expect run_tool("x")
+    == CommandResult { exit_code: 2, stderr: "buried-mounts: \"x\": no such file or folder\n" }
+  expect run_tool("").exit_code == 2
 }
 
 test "a path shows the filesystem that it reaches, and those beneath" with scenarios {
@@ -77,20 +70,16 @@ test "a path shows the filesystem that it reaches, and those beneath" with scena
       and not, beneath it, /data/photos (/dev/sdb1, ext4, line 3)
       and not, beneath it, / (/dev/sda1, ext4, line 1)
     """
-  with_tool(() => {
-    expect run_command("after-reboot /data/photos/2026/").stdout.contains("\n\n{section}\n\n")
-    expect run_command("after-reboot /database").stdout.contains("reaches /database (/dev/sdc1,")
-    expect run_command("- /home", input: "a /data t o 0 0\n").stdout.contains("is on no mount")
-    expect run_command("damaged /data").exit_code == 3
-  })
+  expect run_tool("t /data/photos/2026/", after_reboot).stdout.contains("\n\n{section}\n\n")
+  expect run_tool("t /database", after_reboot).stdout.contains("reaches /database (/dev/sdc1,")
+  expect run_tool("- /home", input: "a /data t o 0 0\n").stdout.contains("is on no mount")
+  expect run_tool("t /data", damaged).exit_code == 3
 }
 
 test "a relative path is refused" with scenarios {
-  with_tool(() => {
-    refused = run_command("after-reboot data")
-    expect refused.exit_code == 2 and refused.stdout == ""
-    expect refused.stderr.contains("PATH has to start with /")
-  })
+  refused = run_tool("t data", after_reboot)
+  expect refused.exit_code == 2 and refused.stdout == ""
+  expect refused.stderr.contains("PATH has to start with /")
 }
 
 fn expect_as_modeled(made_up: MadeUpTable, path: Names?) {
@@ -98,19 +87,17 @@ fn expect_as_modeled(made_up: MadeUpTable, path: Names?) {
   for is_rescue in [false, true] {
     (stdout, exit_code) = made_up.expected(path, is_rescue)
     arguments = if is_rescue { "--rescue {operands}" } else { operands }
-    expect run_command(arguments, input: made_up.text()) == CommandResult { exit_code, stdout }
+    expect run_tool(arguments, input: made_up.text()) == CommandResult { exit_code, stdout }
   }
 }
 
 test "the whole report and the exit code match a plain model" (made_up: MadeUpTable, path: Names?)
     with scenarios {
-  with_tool(() => {
-    expect_as_modeled(made_up, path)
+  expect_as_modeled(made_up, path)
 
-    // Most generated tables are damaged, so also try what's sound in each.
-    lines = made_up.lines.filter(line => line.kind.warning == "")
-    expect_as_modeled(MadeUpTable { lines, uses_crlf: made_up.uses_crlf }, path)
-  })
+  // Most generated tables are damaged, so also try what's sound in each.
+  lines = made_up.lines.filter(line => line.kind.warning == "")
+  expect_as_modeled(MadeUpTable { lines, uses_crlf: made_up.uses_crlf }, path)
 }
 
 test "a sound table of crowded mounts matches the model" (
@@ -118,7 +105,7 @@ test "a sound table of crowded mounts matches the model" (
   spot: Spot,
 ) with scenarios {
   lines = mounts.map(((at, filesystem)) => Line { kind: :whole, point: at.names(), filesystem })
-  with_tool(() => expect_as_modeled(MadeUpTable { lines }, spot.names()))
+  expect_as_modeled(MadeUpTable { lines }, spot.names())
 }
 
 test "a script that keeps retrying matches the model" (script: List<(Spot, Filesystem)>, spot: Spot)
@@ -130,19 +117,19 @@ test "a script that keeps retrying matches the model" (script: List<(Spot, Files
     .map(((at, filesystem)) => Line { kind: :whole, point: at.names(), filesystem })
   twice_each = tried.flat_map(line => [line, Line { ..line, kind: :untidy }])
   lines = start + tried + tried + twice_each
-  with_tool(() => expect_as_modeled(MadeUpTable { lines }, spot.names()))
+  expect_as_modeled(MadeUpTable { lines }, spot.names())
 }
 
 test "counts of 1,000 or more match the model" with scenarios {
   lines = [Line { kind: :whole, point: [:data, :old] }]
     + List.filled(1000, Line { kind: :whole, point: [:data] })
-  with_tool(() => expect_as_modeled(MadeUpTable { lines }, [:data, :old]))
+  expect_as_modeled(MadeUpTable { lines }, [:data, :old])
 }
 
 test "a long table with every kind of line matches the model" with scenarios {
   points: List<Names> = [[:data, :old], [:database], [:data], [], [:data]]
   lines = points.flat_map(point => Kind.all.map(kind => Line { kind, point }))
-  with_tool(() => expect_as_modeled(MadeUpTable { lines, lacks_last_ending: true }, [:data, :old]))
+  expect_as_modeled(MadeUpTable { lines, lacks_last_ending: true }, [:data, :old])
 }
 
 test "a damaged table still lists what's hidden, by the lines of the file" with scenarios {
@@ -169,25 +156,14 @@ test "a damaged table still lists what's hidden, by the lines of the file" with 
     Verdict: INCOMPLETE. 2 of 3 mounts hidden, going only by what could be read.
 
     """
-  with_tool(() => {
-    expect run_command("-", input: input) == CommandResult { exit_code: 3, stdout }
-  })
+  expect run_tool("-", input: input) == CommandResult { exit_code: 3, stdout }
 }
 
 test "--rescue can stand before, between or after TABLE and PATH" with scenarios {
   input = "proc /proc proc rw 0 0\nsda / ext4 rw 0 0\n"
   arguments = each("--rescue - /proc", "- --rescue /proc", "- /proc --rescue")
-  with_tool(() => {
-    ran = run_command(arguments, input: input)
-    expect ran.exit_code == 0 and ran.stdout.contains("reaches /proc (proc, proc, line 1)")
-  })
-}
-
-// Runs the command with `saved` in the file t.
-fn expect_report(saved: Str, arguments: Str, exit_code: u8, stdout: Str) {
-  scenarios.run(main, autostart: false, files: [("t", saved)], () => {
-    expect run_command(arguments) == CommandResult { exit_code, stdout }
-  })
+  ran = run_tool(arguments, input: input)
+  expect ran.exit_code == 0 and ran.stdout.contains("reaches /proc (proc, proc, line 1)")
 }
 
 test "without --rescue, line order stands and no cover is expected" with scenarios {
@@ -216,7 +192,7 @@ test "without --rescue, line order stands and no cover is expected" with scenari
     Verdict: 2 of 4 mounts hidden.
 
     """
-  expect_report(saved, "t /run/lock", exit_code: 1, stdout: stdout)
+  expect run_tool("t /run/lock", saved) == CommandResult { exit_code: 1, stdout }
 }
 
 test "only a trigger under its own filesystem is expected" with scenarios {
@@ -247,7 +223,7 @@ test "only a trigger under its own filesystem is expected" with scenarios {
     Verdict: 3 of 9 mounts hidden.
 
     """
-  expect_report(saved, "--rescue t", exit_code: 1, stdout: stdout)
+  expect run_tool("--rescue t", saved) == CommandResult { exit_code: 1, stdout }
 }
 
 test "a healthy machine has nothing hidden in boot order" with scenarios {
@@ -279,7 +255,7 @@ test "a healthy machine has nothing hidden in boot order" with scenarios {
     Verdict: 0 of 9 mounts hidden.
 
     """
-  expect_report(saved, "--rescue t /run/lock", exit_code: 0, stdout: stdout)
+  expect run_tool("--rescue t /run/lock", saved) == CommandResult { exit_code: 0, stdout }
 }
 
 test "the steps clear each cover and what's mounted in it, latest first" with scenarios {
@@ -322,7 +298,7 @@ test "the steps clear each cover and what's mounted in it, latest first" with sc
     Verdict: 4 of 9 mounts hidden.
 
     """
-  expect_report(saved, "t /data/photos/2026 --rescue", exit_code: 1, stdout: stdout)
+  expect run_tool("t /data/photos/2026 --rescue", saved) == CommandResult { exit_code: 1, stdout }
 }
 
 test "the latest of two hidden mounts at a place is the one to get back" with scenarios {
@@ -360,7 +336,7 @@ test "the latest of two hidden mounts at a place is the one to get back" with sc
     Verdict: 2 of 6 mounts hidden.
 
     """
-  expect_report(saved, "--rescue t /dev/shm/x", exit_code: 1, stdout: stdout)
+  expect run_tool("--rescue t /dev/shm/x", saved) == CommandResult { exit_code: 1, stdout }
 }
 
 test "an expected mount is never the one to get back, but can be a step" with scenarios {
@@ -397,7 +373,7 @@ test "an expected mount is never the one to get back, but can be a step" with sc
     Verdict: 1 of 6 mounts hidden.
 
     """
-  expect_report(saved, "--rescue t /mnt/nas/docs", exit_code: 1, stdout: stdout)
+  expect run_tool("--rescue t /mnt/nas/docs", saved) == CommandResult { exit_code: 1, stdout }
 }
 
 test "there are no steps if / would have to be unmounted" with scenarios {
@@ -429,7 +405,7 @@ test "there are no steps if / would have to be unmounted" with scenarios {
     Verdict: 3 of 4 mounts hidden.
 
     """
-  expect_report(saved, "--rescue t /data", exit_code: 1, stdout: stdout)
+  expect run_tool("--rescue t /data", saved) == CommandResult { exit_code: 1, stdout }
 }
 
 test "there are no steps under an incomplete verdict" with scenarios {
@@ -456,7 +432,7 @@ test "there are no steps under an incomplete verdict" with scenarios {
     Verdict: INCOMPLETE. 1 of 2 mounts hidden, going only by what could be read.
 
     """
-  expect_report(saved, "--rescue t /data/photos", exit_code: 3, stdout: stdout)
+  expect run_tool("--rescue t /data/photos", saved) == CommandResult { exit_code: 3, stdout }
 }
 
 test "repeats share a line, with a count" with scenarios {
@@ -491,7 +467,7 @@ test "repeats share a line, with a count" with scenarios {
     Verdict: 3 of 5 mounts hidden.
 
     """
-  expect_report(saved, "--rescue t /data/photos", exit_code: 1, stdout: stdout)
+  expect run_tool("--rescue t /data/photos", saved) == CommandResult { exit_code: 1, stdout }
 }
 
 test "repeats may differ in options and spelling, and get one remark" with scenarios {
@@ -524,7 +500,7 @@ test "repeats may differ in options and spelling, and get one remark" with scena
     Verdict: 2 of 6 mounts hidden.
 
     """
-  expect_report(saved, "--rescue t /data/photos", exit_code: 1, stdout: stdout)
+  expect run_tool("--rescue t /data/photos", saved) == CommandResult { exit_code: 1, stdout }
 }
 
 test "repeats share a line even if they aren't next to each other" with scenarios {
@@ -567,7 +543,7 @@ test "repeats share a line even if they aren't next to each other" with scenario
     Verdict: 5 of 9 mounts hidden.
 
     """
-  expect_report(saved, "--rescue t /data/photos/2026", exit_code: 1, stdout: stdout)
+  expect run_tool("--rescue t /data/photos/2026", saved) == CommandResult { exit_code: 1, stdout }
 }
 
 test "steps that differ in place, source or type don't share a line" with scenarios {
@@ -612,7 +588,7 @@ test "steps that differ in place, source or type don't share a line" with scenar
     Verdict: 4 of 8 mounts hidden.
 
     """
-  expect_report(saved, "--rescue t /data/photos", exit_code: 1, stdout: stdout)
+  expect run_tool("--rescue t /data/photos", saved) == CommandResult { exit_code: 1, stdout }
 }
 
 test "the mount to get back isn't counted with its repeats" with scenarios {
@@ -643,7 +619,7 @@ test "the mount to get back isn't counted with its repeats" with scenarios {
     Verdict: 2 of 4 mounts hidden.
 
     """
-  expect_report(saved, "--rescue t /data", exit_code: 1, stdout: stdout)
+  expect run_tool("--rescue t /data", saved) == CommandResult { exit_code: 1, stdout }
 }
 
 test "without --rescue, repeats aren't counted" with scenarios {
@@ -675,7 +651,7 @@ test "without --rescue, repeats aren't counted" with scenarios {
     Verdict: 3 of 5 mounts hidden.
 
     """
-  expect_report(saved, "t /data/photos", exit_code: 1, stdout: stdout)
+  expect run_tool("t /data/photos", saved) == CommandResult { exit_code: 1, stdout }
 }
 
 test "a step that a shell would act on is quoted for bash" with scenarios {
@@ -714,7 +690,7 @@ test "a step that a shell would act on is quoted for bash" with scenarios {
     Verdict: 1 of 9 mounts hidden.
 
     """
-  expect_report(saved, "--rescue t /home/photos", exit_code: 1, stdout: stdout)
+  expect run_tool("--rescue t /home/photos", saved) == CommandResult { exit_code: 1, stdout }
 }
 
 test "so are PATH and the other mount points, without --rescue too" with scenarios {
@@ -738,7 +714,7 @@ test "so are PATH and the other mount points, without --rescue too" with scenari
     Verdict: 1 of 3 mounts hidden.
 
     """
-  expect_report(saved, "t /mnt/R&D/plans", exit_code: 1, stdout: stdout)
+  expect run_tool("t /mnt/R&D/plans", saved) == CommandResult { exit_code: 1, stdout }
 }
 
 test "there are no steps if PATH reaches a closer mount than the hidden one" with scenarios {
@@ -767,7 +743,7 @@ test "there are no steps if PATH reaches a closer mount than the hidden one" wit
     Verdict: 1 of 5 mounts hidden.
 
     """
-  expect_report(saved, "--rescue t /data/photos/2026", exit_code: 1, stdout: stdout)
+  expect run_tool("--rescue t /data/photos/2026", saved) == CommandResult { exit_code: 1, stdout }
 }
 
 test "the hidden mount's own place gets its steps" with scenarios {
@@ -798,7 +774,7 @@ test "the hidden mount's own place gets its steps" with scenarios {
     Verdict: 1 of 5 mounts hidden.
 
     """
-  expect_report(saved, "--rescue t /data", exit_code: 1, stdout: stdout)
+  expect run_tool("--rescue t /data", saved) == CommandResult { exit_code: 1, stdout }
 }
 
 test "a disk under a pile of retries is the one to get back" with scenarios {
@@ -833,7 +809,7 @@ test "a disk under a pile of retries is the one to get back" with scenarios {
     Verdict: 3 of 5 mounts hidden.
 
     """
-  expect_report(saved, "--rescue t /data", exit_code: 1, stdout: stdout)
+  expect run_tool("--rescue t /data", saved) == CommandResult { exit_code: 1, stdout }
 }
 
 test "a tmpfs is never passed over as a copy" with scenarios {
@@ -864,7 +840,7 @@ test "a tmpfs is never passed over as a copy" with scenarios {
     Verdict: 2 of 4 mounts hidden.
 
     """
-  expect_report(saved, "--rescue t /data", exit_code: 1, stdout: stdout)
+  expect run_tool("--rescue t /data", saved) == CommandResult { exit_code: 1, stdout }
 }
 
 test "a line whose source may start with # gets a warning, whatever follows" with scenarios {
@@ -888,7 +864,7 @@ test "a line whose source may start with # gets a warning, whatever follows" wit
     Verdict: INCOMPLETE. 0 of 2 mounts hidden, going only by what could be read.
 
     """
-  expect_report(saved, "t", exit_code: 3, stdout: stdout)
+  expect run_tool("t", saved) == CommandResult { exit_code: 3, stdout }
 }
 
 test "a line with a number or a comment for its type isn't blamed" with scenarios {
@@ -914,5 +890,5 @@ test "a line with a number or a comment for its type isn't blamed" with scenario
     Verdict: INCOMPLETE. 1 of 4 mounts hidden, going only by what could be read.
 
     """
-  expect_report(saved, "t", exit_code: 3, stdout: stdout)
+  expect run_tool("t", saved) == CommandResult { exit_code: 3, stdout }
 }

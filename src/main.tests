@@ -1,48 +1,18 @@
-// These tests run the real main, with the real C library, on a simulated machine.
+// The command line and the exit codes. These tests run the real main, with the real C library, on a
+// simulated machine. So do those in scenes/, which has a file for each subject of the report.
 import server/scenarios { CommandResult, run_command }
-import ./model { Filesystem, Kind, Line, MadeUpTable, Names, Spot }
 
-const after_reboot: Str = embed "../samples/after-reboot.mounts"
-const damaged: Str = embed "../samples/damaged.mounts"
+pub const after_reboot: Str = embed "../samples/after-reboot.mounts"
+pub const damaged: Str = embed "../samples/damaged.mounts"
 
 // Runs the command with `saved` in the file t, and `input` on standard input.
-fn run_tool(arguments: Str, saved: Str = "", input: Str = "") -> CommandResult {
+pub fn run_tool(arguments: Str, saved: Str = "", input: Str = "") -> CommandResult {
   var ran = CommandResult {}
   scenarios.run(main, autostart: false, files: [("t", saved)], () => {
     ran = run_command(arguments, input: input)
   })
 
   ran
-}
-
-test "hidden mounts are listed with their culprits" with scenarios {
-  stdout = """
-    This report takes line order as mount order.
-
-    Hidden: /data/photos (/dev/sdb1, ext4, line 3)
-      covered higher up by /data (/dev/sdd1, xfs, line 5)
-    Hidden: /mnt/backups (nas:/backups, nfs4, line 7)
-      covered at the same place by /mnt/backups (/dev/sde1, ext4, line 8)
-
-    Verdict: 2 of 8 mounts hidden.
-
-    """
-  expect run_tool("t", after_reboot) == CommandResult { exit_code: 1, stdout }
-}
-
-test "a damaged table gives an incomplete verdict, and blames no cut line" with scenarios {
-  stdout = """
-    This report takes line order as mount order.
-
-    Warning: line 3 has no mount point. It was left out.
-    Warning: line 4 lacks its last fields, so it may have been cut short. It was replayed.
-    Warning: line 5 ends at its mount point, which may have been cut short. It was left out.
-    Warning: line 5 has no line ending, so the table may have been cut short there. It was left out.
-
-    Verdict: INCOMPLETE. 0 of 3 mounts hidden, going only by what could be read.
-
-    """
-  expect run_tool("t", damaged) == CommandResult { exit_code: 3, stdout }
 }
 
 test "only a whole table with nothing hidden exits with 0" with scenarios {
@@ -63,100 +33,10 @@ test "a missing table is an error" with scenarios {
   expect run_tool("").exit_code == 2
 }
 
-test "a path shows the filesystem that it reaches, and those beneath" with scenarios {
-  section = """
-    Path: /data/photos/2026, if it crosses no symbolic link
-      reaches /data (/dev/sdd1, xfs, line 5)
-      and not, beneath it, /data/photos (/dev/sdb1, ext4, line 3)
-      and not, beneath it, / (/dev/sda1, ext4, line 1)
-    """
-  expect run_tool("t /data/photos/2026/", after_reboot).stdout.contains("\n\n{section}\n\n")
-  expect run_tool("t /database", after_reboot).stdout.contains("reaches /database (/dev/sdc1,")
-  expect run_tool("- /home", input: "a /data t o 0 0\n").stdout.contains("is on no mount")
-  expect run_tool("t /data", damaged).exit_code == 3
-}
-
 test "a relative path is refused" with scenarios {
   refused = run_tool("t data", after_reboot)
   expect refused.exit_code == 2 and refused.stdout == ""
   expect refused.stderr.contains("PATH has to start with /")
-}
-
-fn expect_as_modeled(made_up: MadeUpTable, path: Names?) {
-  operands = if path is some(names) { "- {model.spelled(names)}" } else { "-" }
-  for is_rescue in [false, true] {
-    (stdout, exit_code) = made_up.expected(path, is_rescue)
-    arguments = if is_rescue { "--rescue {operands}" } else { operands }
-    expect run_tool(arguments, input: made_up.text()) == CommandResult { exit_code, stdout }
-  }
-}
-
-test "the whole report and the exit code match a plain model" (made_up: MadeUpTable, path: Names?)
-    with scenarios {
-  expect_as_modeled(made_up, path)
-
-  // Most generated tables are damaged, so also try what's sound in each.
-  lines = made_up.lines.filter(line => line.kind.warning == "")
-  expect_as_modeled(MadeUpTable { lines, uses_crlf: made_up.uses_crlf }, path)
-}
-
-test "a sound table of crowded mounts matches the model" (
-  mounts: List<(Spot, Filesystem)>,
-  spot: Spot,
-) with scenarios {
-  lines = mounts.map(((at, filesystem)) => Line { kind: :whole, point: at.names(), filesystem })
-  expect_as_modeled(MadeUpTable { lines }, spot.names())
-}
-
-test "a script that keeps retrying matches the model" (script: List<(Spot, Filesystem)>, spot: Spot)
-    with scenarios {
-  // One cover makes a step of each mount in /data, and a mount on / would rule out all steps.
-  start = [Line { kind: :whole, point: [:data, :old, :old] }, Line { kind: :whole, point: [:data] }]
-  tried = script
-    .filter(((at, _)) => at is not :root)
-    .map(((at, filesystem)) => Line { kind: :whole, point: at.names(), filesystem })
-  twice_each = tried.flat_map(line => [line, Line { ..line, kind: :untidy }])
-  lines = start + tried + tried + twice_each
-  expect_as_modeled(MadeUpTable { lines }, spot.names())
-}
-
-test "counts of 1,000 or more match the model" with scenarios {
-  lines = [Line { kind: :whole, point: [:data, :old] }]
-    + List.filled(1000, Line { kind: :whole, point: [:data] })
-  expect_as_modeled(MadeUpTable { lines }, [:data, :old])
-}
-
-test "a long table with every kind of line matches the model" with scenarios {
-  points: List<Names> = [[:data, :old], [:database], [:data], [], [:data]]
-  lines = points.flat_map(point => Kind.all.map(kind => Line { kind, point }))
-  expect_as_modeled(MadeUpTable { lines, lacks_last_ending: true }, [:data, :old])
-}
-
-test "a damaged table still lists what's hidden, by the lines of the file" with scenarios {
-  input = """
-    # saved at boot
-    a /data/x t o 0 0
-
-    b /data t o 0 0 0
-    c /data t o 0 0
-    d /data t
-
-    """
-  stdout = """
-    This report takes line order as mount order.
-
-    Hidden: /data/x (a, t, line 2)
-      covered higher up by /data (c, t, line 5), itself hidden by line 6
-    Hidden: /data (c, t, line 5)
-      covered at the same place by /data (d, t, line 6)
-
-    Warning: line 4 has stray fields, so its mount point may have been split or cut short. It was left out.
-    Warning: line 6 lacks its last fields, so it may have been cut short. It was replayed.
-
-    Verdict: INCOMPLETE. 2 of 3 mounts hidden, going only by what could be read.
-
-    """
-  expect run_tool("-", input: input) == CommandResult { exit_code: 3, stdout }
 }
 
 test "--rescue can stand before, between or after TABLE and PATH" with scenarios {
@@ -654,69 +534,6 @@ test "without --rescue, repeats aren't counted" with scenarios {
   expect run_tool("t /data/photos", saved) == CommandResult { exit_code: 1, stdout }
 }
 
-test "a step that a shell would act on is quoted for bash" with scenarios {
-  saved = """
-    /dev/sda1 / ext4 rw 0 0
-    /dev/sdb1 /home/photos ext4 rw 0 0
-    /dev/sdc1 /home xfs rw 0 0
-    u /home/u/$(echo\\040hi) fuse rw 0 0
-    u /home/u/a;id fuse rw 0 0
-    u /home/u/it's fuse rw 0 0
-    u /home/u/a\\011b fuse rw 0 0
-    //nas/c$ /home/u/my\\040share cifs rw 0 0
-    u /home/u/café_1.a-b+c,d:e=f@g% fuse rw 0 0
-
-    """
-  stdout = """
-    This report takes line order as mount order.
-
-    Hidden: /home/photos (/dev/sdb1, ext4, line 2)
-      covered higher up by /home (/dev/sdc1, xfs, line 3)
-
-    Path: /home/photos, if it crosses no symbolic link
-      reaches /home (/dev/sdc1, xfs, line 3)
-      and not, beneath it, /home/photos (/dev/sdb1, ext4, line 2)
-      and not, beneath it, / (/dev/sda1, ext4, line 1)
-
-    To get back /home/photos (/dev/sdb1, ext4, line 2), unmount in this order:
-      /home/u/café_1.a-b+c,d:e=f@g% (u, fuse, line 9)
-      "/home/u/my share" (//nas/c$, cifs, line 8)
-      $'/home/u/a\\011b' (u, fuse, line 7)
-      $'/home/u/it\\047s' (u, fuse, line 6)
-      $'/home/u/a;id' (u, fuse, line 5)
-      $'/home/u/$(echo hi)' (u, fuse, line 4)
-      /home (/dev/sdc1, xfs, line 3)
-
-    Verdict: 1 of 9 mounts hidden.
-
-    """
-  expect run_tool("--rescue t /home/photos", saved) == CommandResult { exit_code: 1, stdout }
-}
-
-test "so are PATH and the other mount points, without --rescue too" with scenarios {
-  saved = """
-    /dev/sda1 / ext4 rw 0 0
-    /dev/sdb1 /mnt/R&D ext4 rw 0 0
-    /dev/sdc1 /mnt/R&D xfs rw 0 0
-
-    """
-  stdout = """
-    This report takes line order as mount order.
-
-    Hidden: $'/mnt/R&D' (/dev/sdb1, ext4, line 2)
-      covered at the same place by $'/mnt/R&D' (/dev/sdc1, xfs, line 3)
-
-    Path: $'/mnt/R&D/plans', if it crosses no symbolic link
-      reaches $'/mnt/R&D' (/dev/sdc1, xfs, line 3)
-      and not, beneath it, $'/mnt/R&D' (/dev/sdb1, ext4, line 2)
-      and not, beneath it, / (/dev/sda1, ext4, line 1)
-
-    Verdict: 1 of 3 mounts hidden.
-
-    """
-  expect run_tool("t /mnt/R&D/plans", saved) == CommandResult { exit_code: 1, stdout }
-}
-
 test "there are no steps if PATH reaches a closer mount than the hidden one" with scenarios {
   saved = """
     /dev/sda1 / ext4 rw 0 0
@@ -841,54 +658,4 @@ test "a tmpfs is never passed over as a copy" with scenarios {
 
     """
   expect run_tool("--rescue t /data", saved) == CommandResult { exit_code: 1, stdout }
-}
-
-test "a line whose source may start with # gets a warning, whatever follows" with scenarios {
-  saved = """
-    /dev/sda1 / ext4 rw 0 0
-    # /etc/mtab, saved on Monday
-    #saved by hand
-    /dev/sdb1 /data/photos ext4 rw 0 0
-    #x /data 9p rw,path=C:\\Program Files 0 0
-    #x /data tmpfs rw
-    #x /da
-
-    """
-  stdout = """
-    This report takes line order as mount order.
-
-    Warning: line 5 reads as a comment, but may be a mount whose source starts with #. It was left out.
-    Warning: line 6 reads as a comment, but may be a mount whose source starts with #. It was left out.
-    Warning: line 7 reads as a comment, but may be a mount whose source starts with #. It was left out.
-
-    Verdict: INCOMPLETE. 0 of 2 mounts hidden, going only by what could be read.
-
-    """
-  expect run_tool("t", saved) == CommandResult { exit_code: 3, stdout }
-}
-
-test "a line with a number or a comment for its type isn't blamed" with scenarios {
-  saved = """
-    /dev/sda1 / ext4 rw 0 0
-    /dev/sdb1 /data/photos ext4 rw 0 0
-    /dev/sdc1 /data 0 0
-    /dev/sdc1 /data  # note
-    /dev/sdd1 /mnt/a ext4 rw 0 0
-    host /mnt 9p
-
-    """
-  stdout = """
-    This report takes line order as mount order.
-
-    Hidden: /mnt/a (/dev/sdd1, ext4, line 5)
-      covered higher up by /mnt (host, 9p, line 6)
-
-    Warning: line 3 has stray fields, so its mount point may have been split or cut short. It was left out.
-    Warning: line 4 has stray fields, so its mount point may have been split or cut short. It was left out.
-    Warning: line 6 lacks its last fields, so it may have been cut short. It was replayed.
-
-    Verdict: INCOMPLETE. 1 of 4 mounts hidden, going only by what could be read.
-
-    """
-  expect run_tool("t", saved) == CommandResult { exit_code: 3, stdout }
 }

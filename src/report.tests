@@ -205,7 +205,7 @@ test "wherever the report names a place, bash takes that for just the place" (
   expect_safe_everywhere(text.bytes.filter(byte => byte != 0))
 }
 
-test "so it does for each byte, alone or before a space or a digit" {
+test "bash takes a place for itself with any byte in it, alone or before a space or a digit" {
   for byte in 1..256 {
     for rest in ["", " ", "7"] { expect_safe_everywhere(concat([[u8(byte)], rest])) }
   }

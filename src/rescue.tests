@@ -124,7 +124,7 @@ test "the steps work on a tree of mounts, and none can be skipped" (
   _ = expect_steps_work(made.filter(((at, _)) => at is not :root), spot.names())
 }
 
-test "so do the steps for every four mounts in and around /data" {
+test "the steps work for every four mounts in and around /data, and none can be skipped" {
   choices = [Spot.data, :data_old, :data_old_old, :data_data].flat_map(spot => [
     (spot, false),
     (spot, true),

@@ -50,29 +50,6 @@ test "there's a note when / is blamed for a mount below it" {
   expect not report_text("rootfs / rootfs rw 0 0\nsda / ext4 rw 0 0\n").contains("Note: ")
 }
 
-test "/database isn't taken for /data when its cut line runs into another" {
-  // "/dev/sdc1 /database xfs rw 0 0" stops after "/", and "data /tank zfs rw 0 0" after "zfs".
-  expect report_text("a /data/photos t o 0 0\n" + "/dev/sdc1 /" + "data /tank zfs\n") == """
-    This report takes line order as mount order.
-
-    Warning: line 2 has stray fields, so its mount point may have been split or cut short. It was left out.
-
-    Verdict: INCOMPLETE. 0 of 1 mount hidden, going only by what could be read.
-
-    """
-}
-
-test "a mount whose source starts with # doesn't pass for a comment" {
-  expect report_text("a /data/photos t o 0 0\n#scratch /data tmpfs rw 0 0\n") == """
-    This report takes line order as mount order.
-
-    Warning: line 2 reads as a comment, but may be a mount whose source starts with #. It was left out.
-
-    Verdict: INCOMPLETE. 0 of 1 mount hidden, going only by what could be read.
-
-    """
-}
-
 test "a long field isn't repeated for each of the other mounts" (
   points: List<Names>,
   point: Names,
@@ -92,43 +69,6 @@ test "a culprit with a long source and type is named by its place and line" {
   expect report_text("a /d t o 0 0\n{source} /d t o 0 0\n")
     .contains(" by /d ({source}, t, line 2)\n")
   expect report_text("a /d t o 0 0\n{source} /d tt o 0 0\n").contains(" by /d (line 2)\n")
-}
-
-test "a step is written in full, however long its source" {
-  source = "s".repeat(300)
-  saved = SavedTable.read("a /d t o 0 0\n{source} /d t o 0 0\n")
-  expect Report.of(saved, Place.parse("/d"), is_rescue: true).text
-    .contains("order:\n  /d ({source}, t, line 2)\n")
-}
-
-fn rescue_text(contents: Str) -> Text {
-  Report.of(SavedTable.read(contents), Place.parse("/d/buried"), is_rescue: true).text
-}
-
-test "a count of 1,000 or more has commas, and a line number has none" {
-  buried = "\n".repeat(999) + "a /d/buried t o 0 0\n"
-  expect rescue_text(buried + "b /d t o 0 0\n".repeat(999))
-    .contains("order:\n  /d (b, t, line 1999), 999 times, ending with line 1001\n\n")
-  expect rescue_text(buried + "b /d ramfs o 0 0\n".repeat(1000)).contains(
-    "\n  /d (b, ramfs, line 2000), 1,000 times, ending with line 1001, whose files may be lost\n\n"
-  )
-}
-
-test "repeats that can't be unmounted in a row keep their own lines" {
-  tried = "b /d t o 0 0\n" + "c /d/cache t o 0 0\n".repeat(2)
-  expect rescue_text("a /d/buried t o 0 0\n" + tried.repeat(2)).contains("""
-    To get back /d/buried (a, t, line 1), unmount in this order:
-      /d/cache (c, t, line 7), 2 times, ending with line 6
-      /d (b, t, line 5)
-      /d/cache (c, t, line 4), 2 times, ending with line 3
-      /d (b, t, line 2)
-
-    """)
-}
-
-test "repeats on both sides of the root's line share a line" {
-  expect rescue_text("a /d/buried t o 0 0\nb /d t o 0 0\nsda / t o 0 0\nb /d t o 0 0\n")
-    .contains("order:\n  /d (b, t, line 4), 2 times, ending with line 2\n\n")
 }
 
 // What bash takes `word` for. Gives none unless it's one word, in which nothing is expanded or run.

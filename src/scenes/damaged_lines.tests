@@ -93,3 +93,30 @@ test "a line with a number or a comment for its type isn't blamed" with scenario
     """
   expect run_tool("t", saved) == CommandResult { exit_code: 3, stdout }
 }
+
+test "/database isn't taken for /data when its cut line runs into another" with scenarios {
+  // "/dev/sdc1 /database xfs rw 0 0" stops after "/", and "data /tank zfs rw 0 0" after "zfs".
+  saved = "a /data/photos t o 0 0\n" + "/dev/sdc1 /" + "data /tank zfs\n"
+  stdout = """
+    This report takes line order as mount order.
+
+    Warning: line 2 has stray fields, so its mount point may have been split or cut short. It was left out.
+
+    Verdict: INCOMPLETE. 0 of 1 mount hidden, going only by what could be read.
+
+    """
+  expect run_tool("t", saved) == CommandResult { exit_code: 3, stdout }
+}
+
+test "a mount whose source starts with # doesn't pass for a comment" with scenarios {
+  saved = "a /data/photos t o 0 0\n#scratch /data tmpfs rw 0 0\n"
+  stdout = """
+    This report takes line order as mount order.
+
+    Warning: line 2 reads as a comment, but may be a mount whose source starts with #. It was left out.
+
+    Verdict: INCOMPLETE. 0 of 1 mount hidden, going only by what could be read.
+
+    """
+  expect run_tool("t", saved) == CommandResult { exit_code: 3, stdout }
+}

@@ -220,3 +220,31 @@ test "without --rescue, repeats aren't counted" with scenarios {
     """
   expect run_tool("t /data/photos", saved) == CommandResult { exit_code: 1, stdout }
 }
+
+fn report_on_buried(saved: Str) -> Text { run_tool("--rescue t /d/buried", saved).stdout }
+
+test "a count of 1,000 or more has commas, and a line number has none" with scenarios {
+  buried = "\n".repeat(999) + "a /d/buried t o 0 0\n"
+  expect report_on_buried(buried + "b /d t o 0 0\n".repeat(999))
+    .contains("order:\n  /d (b, t, line 1999), 999 times, ending with line 1001\n\n")
+  expect report_on_buried(buried + "b /d ramfs o 0 0\n".repeat(1000)).contains(
+    "\n  /d (b, ramfs, line 2000), 1,000 times, ending with line 1001, whose files may be lost\n\n"
+  )
+}
+
+test "repeats that can't be unmounted in a row keep their own lines" with scenarios {
+  tried = "b /d t o 0 0\n" + "c /d/cache t o 0 0\n".repeat(2)
+  expect report_on_buried("a /d/buried t o 0 0\n" + tried.repeat(2)).contains("""
+    To get back /d/buried (a, t, line 1), unmount in this order:
+      /d/cache (c, t, line 7), 2 times, ending with line 6
+      /d (b, t, line 5)
+      /d/cache (c, t, line 4), 2 times, ending with line 3
+      /d (b, t, line 2)
+
+    """)
+}
+
+test "repeats on both sides of the root's line share a line" with scenarios {
+  expect report_on_buried("a /d/buried t o 0 0\nb /d t o 0 0\nsda / t o 0 0\nb /d t o 0 0\n")
+    .contains("order:\n  /d (b, t, line 4), 2 times, ending with line 2\n\n")
+}

@@ -163,3 +163,9 @@ test "the hidden mount's own place gets its steps" with scenarios {
     """
   expect run_tool("--rescue t /data", saved) == CommandResult { exit_code: 1, stdout }
 }
+
+test "a step is written in full, however long its source" with scenarios {
+  source = "s".repeat(300)
+  expect run_tool("--rescue t /d", "a /d t o 0 0\n{source} /d t o 0 0\n").stdout
+    .contains("order:\n  /d ({source}, t, line 2)\n")
+}

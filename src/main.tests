@@ -34,7 +34,7 @@ test "a missing table is an error" with scenarios {
 }
 
 test "a relative path is refused" with scenarios {
-  refused = run_tool("t data", after_reboot)
+  refused = run_tool(each("t data", "t data/photos"), after_reboot)
   expect refused.exit_code == 2 and refused.stdout == ""
   expect refused.stderr.contains("PATH has to start with /")
 }

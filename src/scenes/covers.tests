@@ -29,3 +29,22 @@ test "a path shows the filesystem that it reaches, and those beneath" with scena
   expect run_tool("- /home", input: "a /data t o 0 0\n").stdout.contains("is on no mount")
   expect run_tool("t /data", damaged).exit_code == 3
 }
+
+test "PATH is resolved by its spelling, and a table's lines may end in CR LF" with scenarios {
+  input = "/dev/sda1 / ext4 rw 0 0\r\n"
+    + "/dev/sdb1 /database xfs rw 0 0\r\n"
+    + "/dev/sdc1 /data xfs rw 0 0\r\n"
+    + "/dev/sdd1 /data/photos ext4 rw 0 0\r\n"
+  stdout = """
+    This report takes line order as mount order.
+
+    Path: /database/wal, if it crosses no symbolic link
+      reaches /database (/dev/sdb1, xfs, line 2)
+      and not, beneath it, / (/dev/sda1, ext4, line 1)
+
+    Verdict: 0 of 4 mounts hidden.
+
+    """
+  expect run_tool("- /data/../database//wal/", input: input)
+    == CommandResult { exit_code: 0, stdout }
+}

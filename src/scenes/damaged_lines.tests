@@ -120,3 +120,27 @@ test "a mount whose source starts with # doesn't pass for a comment" with scenar
     """
   expect run_tool("t", saved) == CommandResult { exit_code: 3, stdout }
 }
+
+test "each flaw gets its own warning, in the order of the lines" with scenarios {
+  saved = """
+    /dev/sda1 / ext4 rw 0 0
+    /dev/sdb1
+    /dev/sdb1 data ext4 rw 0 0
+    /etc/auto.misc /misc autofs rw,indirect,ignore 0 0
+    # /data tmpfs rw 0 0
+    /dev/sdc1 /data xfs rw 0 0
+    """
+  stdout = """
+    This report takes line order as mount order.
+
+    Warning: line 2 has no mount point. It was left out.
+    Warning: line 3 has no mount point that starts with /. It was left out.
+    Warning: line 4 is passed over by the C library, as an autofs mount marked "ignore" is. It was left out.
+    Warning: line 5 reads as a comment, but may be a mount whose source starts with #. It was left out.
+    Warning: line 6 has no line ending, so the table may have been cut short there. It was replayed.
+
+    Verdict: INCOMPLETE. 0 of 2 mounts hidden, going only by what could be read.
+
+    """
+  expect run_tool("t", saved) == CommandResult { exit_code: 3, stdout }
+}

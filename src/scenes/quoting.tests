@@ -64,3 +64,27 @@ test "PATH and every mount point are quoted for bash, even without --rescue" wit
     """
   expect run_tool("t /mnt/R&D/plans", saved) == CommandResult { exit_code: 1, stdout }
 }
+
+test "PATH is literal, so an escape that's copied from the table names another place"
+    with scenarios {
+  saved = """
+    /dev/sdb1 /mnt/my\\040disk ext4 rw 0 0
+    /dev/sdc1 /mnt/my\\040disk xfs rw 0 0
+
+    """
+  stdout = """
+    This report takes line order as mount order.
+
+    Hidden: "/mnt/my disk" (/dev/sdb1, ext4, line 1)
+      covered at the same place by "/mnt/my disk" (/dev/sdc1, xfs, line 2)
+
+    Path: $'/mnt/my\\134040disk', if it crosses no symbolic link
+      is on no mount in this table
+
+    No steps: no hidden mount holds this path.
+
+    Verdict: 1 of 2 mounts hidden.
+
+    """
+  expect run_tool(`--rescue t '/mnt/my\040disk'`, saved) == CommandResult { exit_code: 1, stdout }
+}

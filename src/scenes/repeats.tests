@@ -248,3 +248,41 @@ test "repeats on both sides of the root's line share a line" with scenarios {
   expect report_on_buried("a /d/buried t o 0 0\nb /d t o 0 0\nsda / t o 0 0\nb /d t o 0 0\n")
     .contains("order:\n  /d (b, t, line 4), 2 times, ending with line 2\n\n")
 }
+
+test "a script that retries a mount and one inside it gets a line for each step" with scenarios {
+  saved = """
+    /dev/sda1 / ext4 rw 0 0
+    /dev/sdb1 /data/photos ext4 rw 0 0
+    nas:/data /data nfs4 rw 0 0
+    tmpfs /data/cache tmpfs rw 0 0
+    nas:/data /data nfs4 rw 0 0
+    tmpfs /data/cache tmpfs rw 0 0
+
+    """
+  stdout = """
+    This report takes line order as mount order.
+
+    Hidden: /data/photos (/dev/sdb1, ext4, line 2)
+      covered higher up by /data (nas:/data, nfs4, line 3), itself hidden by line 5
+    Hidden: /data (nas:/data, nfs4, line 3)
+      covered at the same place by /data (nas:/data, nfs4, line 5)
+    Hidden: /data/cache (tmpfs, tmpfs, line 4)
+      covered higher up by /data (nas:/data, nfs4, line 5)
+
+    Path: /data/photos, if it crosses no symbolic link
+      reaches /data (nas:/data, nfs4, line 5)
+      and not, beneath it, /data (nas:/data, nfs4, line 3)
+      and not, beneath it, /data/photos (/dev/sdb1, ext4, line 2)
+      and not, beneath it, / (/dev/sda1, ext4, line 1)
+
+    To get back /data/photos (/dev/sdb1, ext4, line 2), unmount in this order:
+      /data/cache (tmpfs, tmpfs, line 6), whose files may be lost
+      /data (nas:/data, nfs4, line 5)
+      /data/cache (tmpfs, tmpfs, line 4), whose files may be lost
+      /data (nas:/data, nfs4, line 3)
+
+    Verdict: 3 of 6 mounts hidden.
+
+    """
+  expect run_tool("--rescue t /data/photos", saved) == CommandResult { exit_code: 1, stdout }
+}

@@ -169,3 +169,48 @@ test "a step is written in full, however long its source" with scenarios {
   expect run_tool("--rescue t /d", "a /d t o 0 0\n{source} /d t o 0 0\n").stdout
     .contains("order:\n  /d ({source}, t, line 2)\n")
 }
+
+test "there are no steps if the table has only comments" with scenarios {
+  saved = "# saved at boot\n\n"
+  stdout = """
+    This report takes line order as mount order.
+
+    Path: /data, if it crosses no symbolic link
+      is on no mount in this table
+
+    No steps: the verdict is incomplete.
+
+    Verdict: INCOMPLETE. No mount could be read from the table.
+
+    """
+  expect run_tool("--rescue t /data", saved) == CommandResult { exit_code: 3, stdout }
+}
+
+test "a long source is left out of the culprit's name, but not of PATH's answer or a step"
+    with scenarios {
+  source = "nas:/" + "x".repeat(248)
+  saved = """
+    /dev/sda1 / ext4 rw 0 0
+    /dev/sdb1 /data ext4 rw 0 0
+    {source} /data nfs4 rw 0 0
+
+    """
+  stdout = """
+    This report takes line order as mount order.
+
+    Hidden: /data (/dev/sdb1, ext4, line 2)
+      covered at the same place by /data (line 3)
+
+    Path: /data, if it crosses no symbolic link
+      reaches /data ({source}, nfs4, line 3)
+      and not, beneath it, /data (/dev/sdb1, ext4, line 2)
+      and not, beneath it, / (/dev/sda1, ext4, line 1)
+
+    To get back /data (/dev/sdb1, ext4, line 2), unmount in this order:
+      /data ({source}, nfs4, line 3)
+
+    Verdict: 1 of 3 mounts hidden.
+
+    """
+  expect run_tool("--rescue t /data", saved) == CommandResult { exit_code: 1, stdout }
+}

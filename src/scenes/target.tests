@@ -142,3 +142,38 @@ test "a tmpfs is never passed over as a copy" with scenarios {
     """
   expect run_tool("--rescue t /data", saved) == CommandResult { exit_code: 1, stdout }
 }
+
+test "there are no steps, even to a copy, if the disk under the copies needs / unmounted"
+    with scenarios {
+  saved = """
+    /dev/sda1 / ext4 rw 0 0
+    /dev/sdb1 /data ext4 rw 0 0
+    overlay / overlay rw 0 0
+    nas:/data /data nfs4 rw 0 0
+    nas:/data /data nfs4 rw 0 0
+
+    """
+  stdout = """
+    This report takes line order as mount order.
+
+    Hidden: / (/dev/sda1, ext4, line 1)
+      covered at the same place by / (overlay, overlay, line 3)
+    Hidden: /data (/dev/sdb1, ext4, line 2)
+      covered higher up by / (overlay, overlay, line 3)
+    Hidden: /data (nas:/data, nfs4, line 4)
+      covered at the same place by /data (nas:/data, nfs4, line 5)
+
+    Path: /data, if it crosses no symbolic link
+      reaches /data (nas:/data, nfs4, line 5)
+      and not, beneath it, /data (nas:/data, nfs4, line 4)
+      and not, beneath it, / (overlay, overlay, line 3)
+      and not, beneath it, /data (/dev/sdb1, ext4, line 2)
+      and not, beneath it, / (/dev/sda1, ext4, line 1)
+
+    No steps: / would have to be unmounted.
+
+    Verdict: 3 of 5 mounts hidden.
+
+    """
+  expect run_tool("--rescue t /data", saved) == CommandResult { exit_code: 1, stdout }
+}

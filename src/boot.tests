@@ -1,9 +1,4 @@
-import ./saved_table { SavedTable }
-
-// Takes a mount point and a type for each line, with commas between the lines.
-fn mounts_of(lines: Str) -> List<Mount> {
-  SavedTable.read(lines.split(',').map(line => "dev {line} rw 0 0\n").join("")).mounts
-}
+import ./shorthand { mounts_of }
 
 // Gives the line numbers in boot order, and the root's if anything was moved onto it.
 fn boot_order_of(lines: Str) -> (Text, Int?) {
@@ -12,13 +7,13 @@ fn boot_order_of(lines: Str) -> (Text, Int?) {
 }
 
 test boot_order_of {
-  "/ ext4, /proc proc"                              => ("1 2", none)
-  "/sys sysfs, /proc proc, / ext4, /data xfs"       => ("3 1 2 4", 3)
-  "/ rootfs, / ext4"                                => ("1 2", none)
-  "/dev tmpfs, / rootfs, /run tmpfs, / ext4"        => ("2 4 1 3", 4)
-  "/proc proc, / ext4, /data xfs, / overlay"        => ("2 1 3 4", 2)
-  "/proc proc, / rootfs"                            => ("1 2", none)
-  "/data/photos ext4, /data xfs"                    => ("1 2", none)
-  "/old rootfs, //. ext4"                           => ("2 1", 2)
-  "/proc proc, / ext4 stray, /sys sysfs, / rootfs2" => ("4 1 3", 4)
+  "/ ext4; /proc proc"                                 => ("1 2", none)
+  "/sys sysfs; /proc proc; / ext4; /data xfs"          => ("3 1 2 4", 3)
+  "/ rootfs; / ext4"                                   => ("1 2", none)
+  "/dev tmpfs; / rootfs; /run tmpfs; / ext4"           => ("2 4 1 3", 4)
+  "/proc proc; / ext4; /data xfs; / overlay"           => ("2 1 3 4", 2)
+  "/proc proc; / rootfs"                               => ("1 2", none)
+  "/data/photos ext4; /data xfs"                       => ("1 2", none)
+  "/old rootfs; //. ext4"                              => ("2 1", 2)
+  "/proc proc; / ext4 stray rw; /sys sysfs; / rootfs2" => ("4 1 3", 4)
 }

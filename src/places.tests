@@ -1,4 +1,4 @@
-pub fn place(path: [u8]) -> Place { Place.parse(path) else panic("the path isn't absolute") }
+import ./shorthand { place_of }
 
 fn tidied(path: Str) -> Text? { Place.parse(path)?.path().utf8_lossy() }
 
@@ -15,7 +15,7 @@ test tidied {
   ""                  => none
 }
 
-fn holds(outer: Str, inner: Str) -> Bool { place(outer).contains(place(inner)) }
+fn holds(outer: Str, inner: Str) -> Bool { place_of(outer).contains(place_of(inner)) }
 
 test holds {
   "/data", "/data"        => true
@@ -32,5 +32,5 @@ test holds {
 
 test "a name keeps all of its bytes" (name: List<u8>) {
   path = concat(["/x", name.filter(byte => byte != '/')])
-  expect place(path).path() == path
+  expect place_of(path).path() == path
 }

@@ -1,34 +1,26 @@
 import ./model { Names, is_at_or_above, spelled, walk }
+import ./shorthand { mounts_of, place_of }
 
-fn mounts_at(paths: [Text]) -> List<Mount> {
-  List.filled_by(paths.size, at => Mount {
-    line_number: at + 1,
-    source: [],
-    place: Place.parse(paths[at]) else panic("the path isn't absolute"),
-    filesystem_type: [],
-  })
-}
-
-// Takes mount points with spaces between them, and gives each one's culprit, or "-".
-fn culprits_of(paths: Str) -> Text {
-  find_culprits(mounts_at(paths.words().map(path => "{path}")))
+// Gives each mount's culprit, or "-".
+fn culprits_of(lines: Str) -> Text {
+  find_culprits(mounts_of(lines))
     .map(culprit => if culprit is some(at) { "{at}" } else { "-" })
     .join(" ")
 }
 
 test culprits_of {
-  ""                           => ""
-  "/data /data"                => "1 -"
-  "/data/photos /data"         => "1 -"
-  "/data /data/photos"         => "- -"
-  "/database /data"            => "- -"
-  "/data /database"            => "- -"
-  "/data/ //data"              => "1 -"
-  "/proc /dev /"               => "2 2 -"
-  "/data /data /data"          => "1 2 -"
-  "/data/a /data /data/a"      => "1 - -"
-  "/data/a/b /data/a /data /x" => "1 2 - -"
-  "/data/a/b /data /data/a"    => "1 - -"
+  ""                              => ""
+  "/data; /data"                  => "1 -"
+  "/data/photos; /data"           => "1 -"
+  "/data; /data/photos"           => "- -"
+  "/database; /data"              => "- -"
+  "/data; /database"              => "- -"
+  "/data/; //data"                => "1 -"
+  "/proc; /dev; /"                => "2 2 -"
+  "/data; /data; /data"           => "1 2 -"
+  "/data/a; /data; /data/a"       => "1 - -"
+  "/data/a/b; /data/a; /data; /x" => "1 2 - -"
+  "/data/a/b; /data; /data/a"     => "1 - -"
 }
 
 test "the culprits match making the mounts one at a time" (points: List<Names>) {
@@ -43,22 +35,20 @@ test "the culprits match making the mounts one at a time" (points: List<Names>) 
     expected.push(none)
   }
 
-  expect find_culprits(mounts_at(points.map(point => spelled(point)))) == expected
+  expect find_culprits(mounts_of(points.map(point => spelled(point)).join(";"))) == expected
 }
 
-fn reached(paths: Str, path: Str) -> Size? {
-  find_reached(mounts_at(paths.words().map(point => "{point}")), try Place.parse(path))
-}
+fn reached(lines: Str, path: Str) -> Size? { find_reached(mounts_of(lines), place_of(path)) }
 
 test reached {
-  "/ /data", "/data"                   => 1
-  "/ /data", "/data/a/b"               => 1
-  "/ /data", "/database"               => 0
-  "/ /data /data/a", "/data/b"         => 1
-  "/ /data/a /data", "/data/a"         => 2
-  "/ /data/a /data /data/a", "/data/a" => 3
-  "/data", "/home"                     => none
-  "", "/"                              => none
+  "/; /data", "/data"                     => 1
+  "/; /data", "/data/a/b"                 => 1
+  "/; /data", "/database"                 => 0
+  "/; /data; /data/a", "/data/b"          => 1
+  "/; /data/a; /data", "/data/a"          => 2
+  "/; /data/a; /data; /data/a", "/data/a" => 3
+  "/data", "/home"                        => none
+  "", "/"                                 => none
 }
 
 test "what's reached and what's hidden match a walk down the tree of mounts" (
@@ -68,9 +58,8 @@ test "what's reached and what's hidden match a walk down the tree of mounts" (
   var parents = List<Size?>()
   for point in points { parents.push(walk(points, parents, point)) }
 
-  mounts = mounts_at(points.map(point => spelled(point)))
-  place = Place.parse(spelled(path)) else panic("the path isn't absolute")
-  expect find_reached(mounts, place) == walk(points, parents, path)
+  mounts = mounts_of(points.map(point => spelled(point)).join(";"))
+  expect find_reached(mounts, place_of(spelled(path))) == walk(points, parents, path)
   for at, culprit in find_culprits(mounts) {
     expect (culprit is none) == (walk(points, parents, points[at]) == at)
   }

@@ -1,4 +1,5 @@
 import ./model { Names, spelled }
+import ./shorthand { place_of }
 
 fn report_text(contents: Str) -> Text { Report.of(SavedTable.read(contents)).text }
 
@@ -123,8 +124,6 @@ fn expect_safe_word(place: Place) -> Text {
   expect pasted(word) == copy place.path()
   word
 }
-
-fn place_of(path: [u8]) -> Place { Place.parse(path) else panic("the path isn't absolute") }
 
 fn expect_safe_everywhere(name: [u8]) {
   outer = place_of(concat(["/a", name]))

@@ -9,17 +9,26 @@ time_run() {
   echo $((($(date +%s%N) - start) / 1000000))
 }
 
-# Gets /data/photos back from under the mounts that the awk statement $3 prints for each i. There
-# have to be $1 steps, on $2 lines.
-check() {
+# Gets a disk on $1 back from under the mounts that the awk statement $2 prints for each i. That has
+# to be about as quick as a plain run, and leaves its report in the file out.
+rescue() {
   awk 'function mount(place) { print "tmpfs " place " tmpfs rw 0 0" }
-    BEGIN { mount("/data/photos"); for (i = 1; i < 100000; i++) { '"$3"' } }' > table
-  plain=$(time_run table /data/photos)
-  rescue=$(time_run --rescue table /data/photos)
+    BEGIN { print "/dev/sdb1 '"$1"' ext4 rw 0 0"; for (i = 1; i < 100000; i++) { '"$2"' } }' > table
+  plain_time=$(time_run table "$1")
+  rescue_time=$(time_run --rescue table "$1")
+  if [ "$rescue_time" -gt $((3 * plain_time + 1000)) ]; then
+    echo "$2: the rescue took $rescue_time ms, and the plain report $plain_time ms"
+    exit 1
+  fi
+}
+
+# Rescues /data/photos from the tmpfs mounts that $3 prints. There have to be $1 steps, on $2 lines.
+check() {
+  rescue /data/photos "$3"
   lines=$(grep -c ', whose files may be lost$' out || true)
   steps=$(tr -d , < out | awk '/ may be lost$/ { n += $7 == "times" ? $6 : 1 } END { print n }')
-  if [ "$steps $lines" != "$1 $2" ] || [ "$rescue" -gt $((3 * plain + 1000)) ]; then
-    echo "$3: $steps steps on $lines lines took $rescue ms, and the plain report $plain ms"
+  if [ "$steps $lines" != "$1 $2" ]; then
+    echo "$3: $steps steps on $lines lines"
     exit 1
   fi
 }
@@ -39,13 +48,5 @@ check 50000 1 'mount(i <= 50000 ? "/data" : "/database/" i)'
 check 99998 99998 'mount(i == 1 ? "/data" : i < 99999 ? "/data/" i : "/")'
 
 # A disk under a pile of copies of one share.
-awk 'BEGIN {
-  print "/dev/sdb1 /data ext4 rw 0 0"
-  for (i = 1; i < 100000; i++) print "nas:/data /data nfs4 rw 0 0"
-}' > table
-plain=$(time_run table /data)
-rescue=$(time_run --rescue table /data)
-if ! grep -q ', 99,999 times, ending with line 2$' out || [ "$rescue" -gt $((3 * plain + 1000)) ]; then
-  echo "copies: took $rescue ms, and the plain report $plain ms, and ended: $(tail -n 4 out)"
-  exit 1
-fi
+rescue /data 'print "nas:/data /data nfs4 rw 0 0"'
+grep -q ', 99,999 times, ending with line 2$' out || { echo "copies: $(tail -n 4 out)"; exit 1; }

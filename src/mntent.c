@@ -1,5 +1,7 @@
 // The C side of mntent.stet. It only parses: every check and decision is made in Stet.
-#define _GNU_SOURCE
+#ifndef _GNU_SOURCE
+#define _GNU_SOURCE  // For getmntent_r. The build may have defined it already.
+#endif
 #include <mntent.h>
 #include <stdio.h>
 #include <stdlib.h>

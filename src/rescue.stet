@@ -54,6 +54,7 @@ pub fn plan(mounts: [Mount], culprits: [Size?], hidden: [Bool], path: Place) -> 
       }
   }
 
+  // If the path reaches nothing, then no mount holds it, hidden or not.
   reached = replay.find_reached(mounts, path) else return :nothing_hidden
   target = find_target(mounts, hidden, path, reached) else return :nothing_hidden
   steps = find_steps(mounts, target)
@@ -72,6 +73,9 @@ fn are_copies(one: Mount, other: Mount) -> Bool {
   repeats.are_repeats(one, other) and not one.is_in_memory()
 }
 
+// Chooses among the hidden mounts that hold `path`. The closest wins. On a tie, one that isn't a
+// copy of `reached` wins, since a copy would only show the same files again, and then the latest
+// does.
 fn find_target(mounts: [Mount], hidden: [Bool], path: Place, reached: Size) -> Size? {
   proved require reached_by(mounts, path) == reached
   claim match result {
@@ -79,30 +83,14 @@ fn find_target(mounts: [Mount], hidden: [Bool], path: Place, reached: Size) -> S
     none => every at in 0..mounts.size { not is_candidate(mounts, hidden, path, at) }
   }
 
-  var target: Size? = none
-  for at, mount in mounts {
-    invariant if target is some(best) { best < at and is_candidate(mounts, hidden, path, best) }
-    invariant every done in 0..at {
-      if is_candidate(mounts, hidden, path, done) {
-        target is some(best) and is_preferred(mounts, path, best, done)
-      }
-    }
-
-    if not hidden[at] or not mount.place.contains(path) { continue }
-    if target is some(best) {
-      if not mounts[best].place.contains(mount.place) { continue }
-
-      // Getting back a copy would only show the same files again.
-      is_passed_over = mounts[best].place.key == mount.place.key
-        and are_copies(mount, mounts[reached])
-        and not are_copies(mounts[best], mounts[reached])
-      if is_passed_over { continue }
-    }
-
-    target = at
-  }
-
-  target
+  candidates = List
+    .filled_by(mounts.size, at => Size(at))
+    .filter(at => hidden[at] and mounts[at].place.contains(path))
+  candidates.max_by(at => {
+    closeness = mounts[at].place.key.size
+    shows_other_files = not are_copies(mounts[at], mounts[reached])
+    (closeness, shows_other_files, at)
+  })
 }
 
 fn find_steps(mounts: [Mount], target: Size) -> List<Size> {

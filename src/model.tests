@@ -23,9 +23,9 @@ pub table Kind  | text: Str                             | is_replayed: Bool | wa
   untidy        | " \tdev\t/x/.././POINT//  fs rw 1 2 " | true              | ""
   blank         | " "                                   | false             | ""
   comment       | "# dev POINT fs rw 0 0"               | false             | ""
-  hash_source   | "#dev POINT fs rw 0 0"                | false             | may_be_entry
-  hash_cut      | "#dev POINT"                          | false             | may_be_entry
-  hash_spaced   | "#dev POINT fs rw old 0 0"            | false             | may_be_entry
+  hash_source   | "#dev POINT fs rw 0 0"                | false             | is_doubtful
+  hash_cut      | "#dev POINT"                          | false             | is_doubtful
+  hash_spaced   | "#dev POINT fs rw old 0 0"            | false             | is_doubtful
   path_comment  | "# POINT as saved"                    | false             | ""
   one_number    | "dev POINT fs rw 0"                   | true              | lacks_fields
   no_options    | "dev POINT fs"                        | true              | lacks_fields
@@ -40,7 +40,7 @@ pub table Kind  | text: Str                             | is_replayed: Bool | wa
   ignored       | "dev POINT autofs ignore 0 0"         | false             | is_ignored
 }
 
-const may_be_entry = "reads as a comment, but may be a mount whose source starts with #"
+const is_doubtful = "reads as a comment, but may be a mount whose source starts with #"
 const lacks_fields = "lacks its last fields, so it may have been cut short"
 const has_strays = "has stray fields, so its mount point may have been split or cut short"
 const is_ignored = "is passed over by the C library, as an autofs mount marked \"ignore\" is"

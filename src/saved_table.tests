@@ -33,10 +33,10 @@ test summary {
   "# note\0\0a /b c d 0 0\n"                => "1:zero_byte"
   "a /b c d 0 0"                            => "1:/b 1:no_line_ending"
   "a /b c d 0 0\n# no"                      => "1:/b 2:no_line_ending"
-  "# /data tmpfs rw 0 0\n"                  => "1:may_be_entry"
-  " \t#x\t/\n"                              => "1:may_be_entry"
-  "## /etc/mtab, saved on Monday\n"         => "1:may_be_entry"
-  "#x /mnt tmpfs rc /data xfs rw 0 0\n"     => "1:may_be_entry"
+  "# /data tmpfs rw 0 0\n"                  => "1:doubtful_comment"
+  " \t#x\t/\n"                              => "1:doubtful_comment"
+  "## /etc/mtab, saved on Monday\n"         => "1:doubtful_comment"
+  "#x /mnt tmpfs rc /data xfs rw 0 0\n"     => "1:doubtful_comment"
   "#x /data\0\n"                            => "1:zero_byte"
   "#x\n#x data /b c 0 0\n"                  => ""
   "# /data tmpfs rw\n"                      => ""

@@ -3,6 +3,7 @@ part report_layout, proofs/report
 
 import ./boot
 import ./places { Place }
+import ./quoting { pastable, pastable_spec, printable, printable_spec }
 import ./repeats { Batch }
 import ./replay { Mount }
 import ./rescue
@@ -24,10 +25,6 @@ pub data Report { text: Text, verdict: Verdict }
 const opening = "This report takes line order as mount order.\n"
 
 const max_repeated_bytes = 256  // Of a culprit's source and type together.
-
-// The ASCII characters that aren't known to be safe in bash.
-const shell_specials =
-  ascii_set_where(byte => not (byte.is_letter() or byte.is_digit() or " /._-+,:=@%".has(byte)))
 
 const moved_at_boot = """
   Note: a mount listed before / may have been moved onto it at boot, as /proc, /sys and /dev
@@ -314,48 +311,4 @@ fn described_as_culprit(mount: Mount) -> Text {
   }
 
   "{pastable(mount.place)} (line {mount.line_number})"
-}
-
-// The operator pastes a place into bash as root, so it has to be one word that runs nothing. Of
-// bash's quotes, only $'…' decodes octal and expands nothing.
-fn pastable(place: Place) -> Text {
-  claim result == shown_place(place)
-
-  path = place.path()
-  text = with_octal(path)
-  if text.bytes == path and not path.any(byte => shell_specials.has(byte)) {
-    return if path.has(' ') { "\"{text}\"" } else { text }
-  }
-
-  "$'" + text.replace("'", `\047`) + "'"
-}
-
-fn printable(field: [u8]) -> Text {
-  claim result == shown(field)
-
-  text = with_octal(field)
-  if field.has(' ') { "\"{text}\"" } else { text }
-}
-
-// Anyone who can mount chooses these bytes, so they mustn't forge a line or drive the terminal.
-// Escapes are in octal, as they are in the table.
-fn with_octal(field: [u8]) -> Text {
-  claim result == escaped(field, 0)
-
-  var text = "", at = 0
-  while at < field.size {
-    invariant text + escaped(field, at) == escaped(field, 0)
-
-    if field.decode_char(at) is some((char, size))
-        and not char.is_unsafe_to_print()
-        and char is not '\\' | '"' {
-      text.push_char(char)
-      at += size
-    } else {
-      text.add("\\{Int(field[at]).to_radix(8, 3)}")
-      at += 1
-    }
-  }
-
-  text
 }

@@ -82,7 +82,7 @@ spec fn blames_root(mounts: [Mount], culprits: [Size?]) -> Bool {
 }
 
 spec fn path_answer(mounts: [Mount], place: Place) -> [u8] {
-  heading = "Path: " + shown_place(place) + ", if it crosses no symbolic link\n"
+  heading = "Path: " + pastable_spec(place) + ", if it crosses no symbolic link\n"
   at = replay.find_reached(mounts, place) else return heading + "  is on no mount in this table\n"
   heading + "  reaches " + label(mounts[at]) + "\n" + beneath(mounts[..at], place)
 }
@@ -108,7 +108,7 @@ spec fn steps_answer(
     :needs_root => "No steps: / would have to be unmounted.\n"
     :reaches_closer(target) => "No steps: this path reaches a closer mount than the hidden one. "
       + "To get that back, give "
-      + (if mounts.get(target) is some(mount) { shown_place(mount.place) } else { "" })
+      + (if mounts.get(target) is some(mount) { pastable_spec(mount.place) } else { "" })
       + " as PATH.\n"
     :get_back(target, batches) => "To get back "
       + (if mounts.get(target) is some(mount) { label(mount) } else { "" })
@@ -153,48 +153,16 @@ spec fn verdict_entry(verdict: Verdict, hidden_count: Int, mount_count: Int) -> 
   "Verdict: INCOMPLETE. " + tally + ", going only by what could be read.\n"
 }
 
-// A mount point or PATH is in $'…' if it has a byte in octal, or an ASCII character that isn't
-// plain.
-spec fn shown_place(place: Place) -> [u8] {
-  path = place.path()
-  is_plain = escaped(path, 0) == path and every byte in path {
-    byte >= 128
-      or byte is 'a'..='z' | 'A'..='Z' | '0'..='9' | ' '
-      or byte is '/' | '.' | '_' | '-' | '+' | ',' | ':' | '=' | '@' | '%'
-  }
-
-  if is_plain { shown(path) } else { "$'" + escaped(path, 0).replace("'", "\\047") + "'" }
-}
-
-// A field as it's shown: each byte that's unsafe to print is in octal, and one with a space is
-// quoted.
-spec fn shown(field: [u8]) -> [u8] {
-  if field.has(' ') { "\"" + escaped(field, 0) + "\"" } else { escaped(field, 0) }
-}
-
-spec fn escaped(field: [u8], at: Int) -> [u8] {
-  decreases field.size - at
-
-  if not 0 <= at < field.size { return "" }
-  if field.decode_char(at) is some((char, size))
-      and not char.is_unsafe_to_print()
-      and char is not '\\' | '"' {
-    "{char}" + escaped(field, at + size)
-  } else {
-    "\\" + Int(field[at]).to_radix(8, 3) + escaped(field, at + 1)
-  }
-}
-
 spec fn label(mount: Mount) -> [u8] {
-  shown_place(mount.place)
+  pastable_spec(mount.place)
     + " ("
-    + shown(mount.source)
+    + printable_spec(mount.source)
     + ", "
-    + shown(mount.filesystem_type)
+    + printable_spec(mount.filesystem_type)
     + ", line {mount.line_number})"
 }
 
 spec fn culprit_label(mount: Mount) -> [u8] {
   if mount.source.size + mount.filesystem_type.size <= 256 { return label(mount) }
-  shown_place(mount.place) + " (line {mount.line_number})"
+  pastable_spec(mount.place) + " (line {mount.line_number})"
 }

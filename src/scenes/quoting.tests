@@ -88,3 +88,8 @@ test "PATH is literal, so an escape that's copied from the table names another p
     """
   expect run_tool(`--rescue t '/mnt/my\040disk'`, saved) == CommandResult { exit_code: 1, stdout }
 }
+
+test "a source or a type isn't quoted for bash" with scenarios {
+  expect run_tool("t", "it's$ /d a;b\\011 o 0 0\nb /d t o 0 0\n").stdout
+    .contains(`/d (it's$, a;b\011, line 1)`)
+}

@@ -2,6 +2,7 @@
 part report_layout, proofs/report
 
 import ./boot
+import ./covers
 import ./places { Place }
 import ./quoting { pastable, pastable_spec, printable, printable_spec }
 import ./repeats { Batch }
@@ -45,7 +46,7 @@ pub fn Report.of(saved: SavedTable, query: Place? = none, is_rescue: Bool = fals
 
   claim if result.verdict is not :incomplete and is_rescue {
     (result.verdict is :all_visible) == every at, culprit in replay.find_culprits(made) {
-      if culprit is some(by) { rescue.is_expected_cover(made[at], made[by]) }
+      if culprit is some(by) { covers.is_expected_cover(made[at], made[by]) }
     }
   }
 
@@ -55,7 +56,7 @@ pub fn Report.of(saved: SavedTable, query: Place? = none, is_rescue: Bool = fals
 
   mounts: [Mount] = if is_rescue { boot.in_boot_order(saved.mounts)[..] } else { saved.mounts }
   culprits = replay.find_culprits(mounts)
-  hidden = find_hidden(mounts, culprits, is_rescue)
+  hidden = covers.find_hidden(mounts, culprits, is_rescue)
   hidden_count = hidden.count(is_hidden => is_hidden)
   verdict: Verdict = if not saved.is_complete() {
     :incomplete
@@ -99,7 +100,7 @@ pub proof fn no_buried_mount_goes_unreported(
     entry = "Hidden: " + label(saved.mounts[at])
     prove replay.is_culprit(saved.mounts, at, culprits[at])
       and not replay.is_culprit(saved.mounts, at, none)
-    hidden = hidden_in(saved.mounts, culprits, false)
+    hidden = covers.find_hidden_spec(saved.mounts, culprits, false)
     covered_entry_is_listed(saved.mounts, culprits, hidden, saved.mounts.size, at, entry)
     sections_are_in_layout(saved, saved.mounts, culprits, query, false, report.verdict, entry)
   }
@@ -119,7 +120,7 @@ pub proof fn no_cover_goes_unreported_in_rescue(
       and replay.find_culprits(made) returns culprits
       and Report.of(saved, query, true) returns report {
     culprits[at] is some(by)
-      and if rescue.is_expected_cover(made[at], made[by]) {
+      and if covers.is_expected_cover(made[at], made[by]) {
         report.text.bytes.contains("Expected: " + label(made[at]))
       } else {
         report.text.bytes.contains("Hidden: " + label(made[at])) and report.verdict.exit_code != 0
@@ -132,7 +133,7 @@ pub proof fn no_cover_goes_unreported_in_rescue(
       and replay.find_culprits(made) returns culprits
       and Report.of(saved, query, true) returns report {
     prove replay.is_culprit(made, at, culprits[at]) and not replay.is_culprit(made, at, none)
-    hidden = hidden_in(made, culprits, true)
+    hidden = covers.find_hidden_spec(made, culprits, true)
     entry = (if hidden[at] { "Hidden: " } else { "Expected: " }) + label(made[at])
     covered_entry_is_listed(made, culprits, hidden, made.size, at, entry)
     sections_are_in_layout(saved, made, culprits, query, true, report.verdict, entry)
@@ -149,14 +150,6 @@ pub proof fn no_flaw_goes_unreported(saved: SavedTable, query: Place?, is_rescue
 
   entry = "Warning: line {saved.warnings[at].line_number} "
   warning_entry_is_listed(saved.warnings, at, entry)
-}
-
-fn find_hidden(mounts: [Mount], culprits: [Size?], is_rescue: Bool) -> List<Bool> {
-  proved require replay.are_culprits(mounts, culprits)
-  claim result == hidden_in(mounts, culprits, is_rescue)
-
-  if is_rescue { return rescue.find_hidden(mounts, culprits) }
-  culprits.map(culprit => culprit is not none)
 }
 
 fn add_section(edit text: Text, section: Str) {

@@ -11,7 +11,7 @@ spec fn layout(
   is_rescue: Bool,
   verdict: Verdict,
 ) -> [u8] {
-  hidden = hidden_in(mounts, culprits, is_rescue)
+  hidden = covers.find_hidden_spec(mounts, culprits, is_rescue)
   "This report takes line order as mount order.\n"
     + (if is_rescue { exception(saved.mounts) } else { "" })
     + spaced(covered_entries(mounts, culprits, hidden, mounts.size))
@@ -26,14 +26,6 @@ spec fn layout(
     )
     + spaced(saved.warnings.flat_map(warning => warning_entry(warning)))
     + spaced(verdict_entry(verdict, hidden.count_of(true), mounts.size))
-}
-
-// Says of each mount whether it's hidden. Only a rescue expects any cover.
-spec fn hidden_in(mounts: [Mount], culprits: [Size?], is_rescue: Bool) -> [Bool] {
-  range_list(0, mounts.size).map(
-    at => culprit_mount(mounts, culprits, at) is some(culprit)
-      and not (is_rescue and rescue.is_expected_cover(mounts[at], culprit))
-  )
 }
 
 spec fn spaced(section: [u8]) -> [u8] {

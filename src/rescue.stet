@@ -1,8 +1,7 @@
-// Tells the covers that a healthy machine has from those that bury something, and works out what to
-// unmount to get a buried mount back. Every list of mounts here is in boot order.
+// Works out what to unmount to get a buried mount back. Every list of mounts here is in boot order.
 part rescue_rules, proofs/rescue
 
-import ./boot
+import ./covers
 import ./places { Place }
 import ./repeats { Batch }
 import ./replay { Mount, are_culprits }
@@ -13,27 +12,6 @@ pub type Plan =
   | nothing_hidden
   | needs_root
   | reaches_closer(target: Size)
-
-// Whether it's by design that `culprit` covers `mount`.
-fn is_expected(mount: Mount, culprit: Mount) -> Bool {
-  claim result == is_expected_cover(mount, culprit)
-
-  is_automounted = mount.is_trigger
-    and culprit.place.key == mount.place.key
-    and culprit.filesystem_type != "autofs"
-  boot.is_rootfs(mount) or is_automounted
-}
-
-// Says of each mount whether it's hidden, which is to be covered in a way that isn't expected.
-pub fn find_hidden(mounts: [Mount], culprits: [Size?]) -> List<Bool> {
-  proved require are_culprits(mounts, culprits)
-  claim are_hidden(mounts, culprits, result)
-
-  List.filled_by(
-    mounts.size,
-    at => culprits[at] is some(by) and not is_expected(mounts[at], mounts[by]),
-  )
-}
 
 // What to unmount, and in which order, so that `path` reaches the mount that's buried there.
 pub fn plan(mounts: [Mount], culprits: [Size?], hidden: [Bool], path: Place) -> Plan {

@@ -1,29 +1,10 @@
 import ./model { Name, Names, Spot, spelled, walk }
 import ./shorthand { mounts_of, place_of }
 
-fn is_first_hidden(lines: Str) -> Bool {
-  mounts = mounts_of(lines)
-  find_hidden(mounts, replay.find_culprits(mounts))[0]
-}
-
-test is_first_hidden {
-  "/ rootfs; / ext4"                              => false
-  "/ rootfs; / rootfs"                            => false
-  "/ ext4; / rootfs"                              => true
-  "/a rootfs; /a ext4"                            => true
-  "/a autofs direct; /a nfs"                      => false
-  "/a autofs rw,offset,fd=5; /a/ nfs"             => false
-  "/a autofs rw,indirect; /a nfs"                 => true
-  "/a autofs directory,offset=1,x=direct; /a nfs" => true
-  "/a fuse direct; /a nfs"                        => true
-  "/a/b autofs direct; /a nfs"                    => true
-  "/a/b autofs direct; /a xfs; /a/b nfs"          => true
-  "/a autofs direct; /a autofs; /a nfs"           => true
-}
-
 fn plan_for(mounts: [Mount], path: Str) -> Plan {
   culprits = replay.find_culprits(mounts)
-  plan(mounts, culprits, find_hidden(mounts, culprits), place_of(path))
+  hidden = covers.find_hidden(mounts, culprits, is_rescue: true)
+  plan(mounts, culprits, hidden, place_of(path))
 }
 
 fn plan_of(lines: Str, path: Str) -> Plan { plan_for(mounts_of(lines), path) }

@@ -1,19 +1,9 @@
 // What a rescue has to do, for the claims in rescue.stet. None of this runs.
 part of rescue
 
-// The only two kinds of cover that are ever expected.
-pub spec fn is_expected_cover(mount: Mount, culprit: Mount) -> Bool {
-  (mount.filesystem_type == "rootfs" and mount.place.key == "/")
-    or (mount.is_trigger and culprit.place == mount.place and culprit.filesystem_type != "autofs")
-}
-
-pub spec fn are_hidden(mounts: [Mount], culprits: [Size?], hidden: [Bool]) -> Bool {
-  hidden.size == mounts.size and culprits.size == mounts.size and every at, mount in mounts {
-    hidden[at]
-      == (culprits[at] is some(by)
-        and by < mounts.size
-        and not is_expected_cover(mount, mounts[by]))
-  }
+// Whether `hidden` says which of the mounts a rescue calls hidden.
+spec fn are_hidden(mounts: [Mount], culprits: [Size?], hidden: [Bool]) -> Bool {
+  hidden == covers.find_hidden_spec(mounts, culprits, true)
 }
 
 // Whether `at` is a hidden mount that holds `path`.

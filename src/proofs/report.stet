@@ -49,10 +49,17 @@ proof fn sections_are_in_layout(
   part: [u8],
 ) {
   require part.size > 0
-  require covered_entries(mounts, culprits, hidden_in(mounts, culprits, is_rescue), mounts.size)
-      .contains(part)
+  require covered_entries(
+    mounts,
+    culprits,
+    covers.find_hidden_spec(mounts, culprits, is_rescue),
+    mounts.size,
+  ).contains(part)
     or saved.warnings.flat_map(warning => warning_entry(warning)).contains(part)
-    or verdict_entry(verdict, hidden_in(mounts, culprits, is_rescue).count_of(true), mounts.size)
-      .contains(part)
+    or verdict_entry(
+      verdict,
+      covers.find_hidden_spec(mounts, culprits, is_rescue).count_of(true),
+      mounts.size,
+    ).contains(part)
   claim layout(saved, mounts, culprits, query, is_rescue, verdict).contains(part)
 }

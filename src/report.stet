@@ -92,12 +92,12 @@ pub proof fn no_buried_mount_goes_unreported(
   require at < later < saved.mounts.size, saved.mounts[later].place.contains(saved.mounts[at].place)
   claim if Report.of(saved, query) returns report {
     report.verdict.exit_code != 0
-      and report.text.bytes.contains("Hidden: " + label(saved.mounts[at]))
+      and report.text.bytes.contains("Hidden: " + label_spec(saved.mounts[at]))
   }
 
   if Report.of(saved, query) returns report
       and replay.find_culprits(saved.mounts) returns culprits {
-    entry = "Hidden: " + label(saved.mounts[at])
+    entry = "Hidden: " + label_spec(saved.mounts[at])
     prove replay.is_culprit(saved.mounts, at, culprits[at])
       and not replay.is_culprit(saved.mounts, at, none)
     hidden = covers.find_hidden_spec(saved.mounts, culprits, false)
@@ -121,9 +121,10 @@ pub proof fn no_cover_goes_unreported_in_rescue(
       and Report.of(saved, query, true) returns report {
     culprits[at] is some(by)
       and if covers.is_expected_cover(made[at], made[by]) {
-        report.text.bytes.contains("Expected: " + label(made[at]))
+        report.text.bytes.contains("Expected: " + label_spec(made[at]))
       } else {
-        report.text.bytes.contains("Hidden: " + label(made[at])) and report.verdict.exit_code != 0
+        report.text.bytes.contains("Hidden: " + label_spec(made[at]))
+          and report.verdict.exit_code != 0
       }
   }
 
@@ -134,7 +135,7 @@ pub proof fn no_cover_goes_unreported_in_rescue(
       and Report.of(saved, query, true) returns report {
     prove replay.is_culprit(made, at, culprits[at]) and not replay.is_culprit(made, at, none)
     hidden = covers.find_hidden_spec(made, culprits, true)
-    entry = (if hidden[at] { "Hidden: " } else { "Expected: " }) + label(made[at])
+    entry = (if hidden[at] { "Hidden: " } else { "Expected: " }) + label_spec(made[at])
     covered_entry_is_listed(made, culprits, hidden, made.size, at, entry)
     sections_are_in_layout(saved, made, culprits, query, true, report.verdict, entry)
   }
@@ -162,24 +163,24 @@ fn add_section(edit text: Text, section: Str) {
 }
 
 fn exception_line(listed: [Mount]) -> Text {
-  claim result == exception(listed)
+  claim result == exception_line_spec(listed)
 
   line = boot.line_moved_onto(listed) else return ""
   "Exception: mounts listed before the root (line {line}) are taken as moved onto it at boot.\n"
 }
 
 fn covered_section(mounts: [Mount], culprits: [Size?], hidden: [Bool]) -> Text {
-  claim result == covered_entries(mounts, culprits, hidden, mounts.size)
+  claim result == covered_section_spec(mounts, culprits, hidden, mounts.size)
 
   var text = ""
   for at, mount in mounts {
-    invariant text == covered_entries(mounts, culprits, hidden, at)
+    invariant text == covered_section_spec(mounts, culprits, hidden, at)
 
     by = culprits[at] else continue
     culprit = mounts[by]
     position = if culprit.place.key == mount.place.key { "at the same place" } else { "higher up" }
     text.add(if hidden[at] { "Hidden: " } else { "Expected: " })
-    text.add("{described(mount)}\n  covered {position} by {described_as_culprit(culprit)}")
+    text.add("{label(mount)}\n  covered {position} by {culprit_label(culprit)}")
     if culprits[by] is some(next) {
       text.add(", itself hidden by line {mounts[next].line_number}")
     }
@@ -192,7 +193,7 @@ fn covered_section(mounts: [Mount], culprits: [Size?], hidden: [Bool]) -> Text {
 
 // This is where line order most often differs from mount order in a real table.
 fn root_note(mounts: [Mount], culprits: [Size?]) -> Text {
-  claim result == if blames_root(mounts, culprits) { moved_at_boot } else { "" }
+  claim result == root_note_spec(mounts, culprits)
 
   for at, mount in mounts {
     if culprits[at] is some(by) and mounts[by].place.is_root() and not mount.place.is_root() {
@@ -204,18 +205,18 @@ fn root_note(mounts: [Mount], culprits: [Size?]) -> Text {
 }
 
 fn path_section(mounts: [Mount], place: Place) -> Text {
-  claim result == path_answer(mounts, place)
+  claim result == path_section_spec(mounts, place)
 
   heading = "Path: {pastable(place)}, if it crosses no symbolic link\n"
   at = replay.find_reached(mounts, place) else return "{heading}  is on no mount in this table\n"
-  var text = "{heading}  reaches {described(mounts[at])}\n"
+  var text = "{heading}  reaches {label(mounts[at])}\n"
 
   // Missing files may be on any of these, even on one that's visible elsewhere.
   spec first_lines = text
   for earlier, mount in reverse mounts[..at] {
     invariant text == first_lines + beneath(mounts[earlier..at], place)
 
-    if mount.place.contains(place) { text.add("  and not, beneath it, {described(mount)}\n") }
+    if mount.place.contains(place) { text.add("  and not, beneath it, {label(mount)}\n") }
   }
 
   text
@@ -229,7 +230,7 @@ fn steps_section(
   verdict: Verdict,
 ) -> Text {
   proved require replay.are_culprits(mounts, culprits)
-  claim result == steps_answer(mounts, culprits, hidden, place, verdict)
+  claim result == steps_section_spec(mounts, culprits, hidden, place, verdict)
 
   if verdict is :incomplete { return "No steps: the verdict is incomplete.\n" }
   match rescue.plan(mounts, culprits, hidden, place) {
@@ -238,18 +239,17 @@ fn steps_section(
     :reaches_closer(target) => "No steps: this path reaches a closer mount than the hidden one. "
       + "To get that back, give {pastable(mounts[target].place)} as PATH.\n"
     :get_back(target, batches) =>
-      "To get back {described(mounts[target])}, unmount in this order:\n"
-        + step_lines(mounts, batches)
+      "To get back {label(mounts[target])}, unmount in this order:\n" + step_lines(mounts, batches)
   }
 }
 
 fn step_lines(mounts: [Mount], batches: [Batch]) -> Text {
-  claim result == batches.flat_map(batch => batch_entry(mounts, batch))
+  claim result == step_lines_spec(mounts, batches)
 
   var text = ""
   for batch in batches {
     mount = mounts[batch[0]]
-    text.add("  {described(mount)}")
+    text.add("  {label(mount)}")
     if batch.size > 1 {
       last = mounts[batch[batch.size - 1]]
       text.add(", {batch.size.with_commas()} times, ending with line {last.line_number}")
@@ -262,7 +262,7 @@ fn step_lines(mounts: [Mount], batches: [Batch]) -> Text {
 }
 
 fn warning_section(warnings: [Warning]) -> Text {
-  claim result == warnings.flat_map(warning => warning_entry(warning))
+  claim result == warning_section_spec(warnings)
 
   var text = ""
   for warning in warnings {
@@ -275,7 +275,7 @@ fn warning_section(warnings: [Warning]) -> Text {
 
 fn verdict_line(verdict: Verdict, hidden_count: Int, mount_count: Int) -> Text {
   claim result.starts_with("Verdict: INCOMPLETE") == (verdict is :incomplete)
-  claim result == verdict_entry(verdict, hidden_count, mount_count)
+  claim result == verdict_line_spec(verdict, hidden_count, mount_count)
 
   tally = "{hidden_count.with_commas()} of {mount_count.with_noun("mount", "mounts")} hidden"
   match verdict {
@@ -286,22 +286,20 @@ fn verdict_line(verdict: Verdict, hidden_count: Int, mount_count: Int) -> Text {
   }
 }
 
-fn described(mount: Mount) -> Text {
-  claim result == label(mount)
+fn label(mount: Mount) -> Text {
+  claim result == label_spec(mount)
 
   details =
     "{printable(mount.source)}, {printable(mount.filesystem_type)}, line {mount.line_number}"
   "{pastable(mount.place)} ({details})"
 }
 
-// A culprit is named once for each mount that it hides, so long details are left to its line
-// number. Its mount point can stay, since that's never longer than the hidden one.
-fn described_as_culprit(mount: Mount) -> Text {
-  claim result == culprit_label(mount)
+// A culprit is named once for each mount that it covers, so long details are left to its line
+// number. Its mount point can stay, since that's never longer than the covered one.
+fn culprit_label(mount: Mount) -> Text {
+  claim result == culprit_label_spec(mount)
 
-  if mount.source.size + mount.filesystem_type.size <= max_repeated_bytes {
-    return described(mount)
-  }
+  if mount.source.size + mount.filesystem_type.size <= max_repeated_bytes { return label(mount) }
 
   "{pastable(mount.place)} (line {mount.line_number})"
 }

@@ -1,4 +1,5 @@
-// What a report has to say, for the claims in report.stet. None of this runs.
+// What a report has to say, for the claims in report.stet. Each function there that words a part of
+// the report has a spec here, in the same order, with _spec after its name. None of this runs.
 part of report
 
 // The whole report. A blank line comes before each section that has anything to say. `mounts` are
@@ -13,26 +14,26 @@ spec fn layout(
 ) -> [u8] {
   hidden = covers.find_hidden_spec(mounts, culprits, is_rescue)
   "This report takes line order as mount order.\n"
-    + (if is_rescue { exception(saved.mounts) } else { "" })
-    + spaced(covered_entries(mounts, culprits, hidden, mounts.size))
-    + spaced(if not is_rescue and blames_root(mounts, culprits) { moved_at_boot } else { "" })
-    + spaced(if query is some(place) { path_answer(mounts, place) } else { "" })
+    + (if is_rescue { exception_line_spec(saved.mounts) } else { "" })
+    + spaced(covered_section_spec(mounts, culprits, hidden, mounts.size))
+    + spaced(if is_rescue { "" } else { root_note_spec(mounts, culprits) })
+    + spaced(if query is some(place) { path_section_spec(mounts, place) } else { "" })
     + spaced(
       if is_rescue and query is some(place) {
-        steps_answer(mounts, culprits, hidden, place, verdict)
+        steps_section_spec(mounts, culprits, hidden, place, verdict)
       } else {
         ""
       }
     )
-    + spaced(saved.warnings.flat_map(warning => warning_entry(warning)))
-    + spaced(verdict_entry(verdict, hidden.count_of(true), mounts.size))
+    + spaced(warning_section_spec(saved.warnings))
+    + spaced(verdict_line_spec(verdict, hidden.count_of(true), mounts.size))
 }
 
 spec fn spaced(section: [u8]) -> [u8] {
   if section.size == 0 { "" } else { "\n" + section }
 }
 
-spec fn exception(listed: [Mount]) -> [u8] {
+spec fn exception_line_spec(listed: [Mount]) -> [u8] {
   line = boot.line_moved_onto(listed) else return ""
   "Exception: mounts listed before the root (line {line}) are taken as moved onto it at boot.\n"
 }
@@ -42,7 +43,12 @@ spec fn culprit_mount(mounts: [Mount], culprits: [Size?], at: Int) -> Mount? {
 }
 
 // The entries for the first `count` mounts.
-spec fn covered_entries(mounts: [Mount], culprits: [Size?], hidden: [Bool], count: Int) -> [u8] {
+spec fn covered_section_spec(
+  mounts: [Mount],
+  culprits: [Size?],
+  hidden: [Bool],
+  count: Int,
+) -> [u8] {
   range_list(0, count).flat_map(at => covered_entry(mounts, culprits, hidden, at))
 }
 
@@ -52,11 +58,11 @@ spec fn covered_entry(mounts: [Mount], culprits: [Size?], hidden: [Bool], at: In
   some(some(by)) = culprits.get(at) else return ""
   culprit = mounts.get(by) else return ""
   (if hidden.get(at) == true { "Hidden: " } else { "Expected: " })
-    + label(mount)
+    + label_spec(mount)
     + "\n  covered "
     + (if culprit.place == mount.place { "at the same place" } else { "higher up" })
     + " by "
-    + culprit_label(culprit)
+    + culprit_label_spec(culprit)
     + (if culprit_mount(mounts, culprits, by) is some(next) {
       ", itself hidden by line {next.line_number}"
     } else {
@@ -65,28 +71,34 @@ spec fn covered_entry(mounts: [Mount], culprits: [Size?], hidden: [Bool], at: In
     + "\n"
 }
 
-spec fn blames_root(mounts: [Mount], culprits: [Size?]) -> Bool {
-  any at, mount in mounts {
+spec fn root_note_spec(mounts: [Mount], culprits: [Size?]) -> [u8] {
+  blames_root = any at, mount in mounts {
     culprit_mount(mounts, culprits, at) is some(culprit)
       and culprit.place.key == "/"
       and mount.place.key != "/"
   }
+
+  if blames_root { moved_at_boot } else { "" }
 }
 
-spec fn path_answer(mounts: [Mount], place: Place) -> [u8] {
+spec fn path_section_spec(mounts: [Mount], place: Place) -> [u8] {
   heading = "Path: " + pastable_spec(place) + ", if it crosses no symbolic link\n"
   at = replay.find_reached(mounts, place) else return heading + "  is on no mount in this table\n"
-  heading + "  reaches " + label(mounts[at]) + "\n" + beneath(mounts[..at], place)
+  heading + "  reaches " + label_spec(mounts[at]) + "\n" + beneath(mounts[..at], place)
 }
 
 // The mounts that hold `place`, latest first.
 spec fn beneath(mounts: [Mount], place: Place) -> [u8] {
   first = mounts.first() else return ""
   beneath(mounts[1..], place)
-    + if first.place.contains(place) { "  and not, beneath it, " + label(first) + "\n" } else { "" }
+    + if first.place.contains(place) {
+      "  and not, beneath it, " + label_spec(first) + "\n"
+    } else {
+      ""
+    }
 }
 
-spec fn steps_answer(
+spec fn steps_section_spec(
   mounts: [Mount],
   culprits: [Size?],
   hidden: [Bool],
@@ -103,10 +115,14 @@ spec fn steps_answer(
       + (if mounts.get(target) is some(mount) { pastable_spec(mount.place) } else { "" })
       + " as PATH.\n"
     :get_back(target, batches) => "To get back "
-      + (if mounts.get(target) is some(mount) { label(mount) } else { "" })
+      + (if mounts.get(target) is some(mount) { label_spec(mount) } else { "" })
       + ", unmount in this order:\n"
-      + batches.flat_map(batch => batch_entry(mounts, batch))
+      + step_lines_spec(mounts, batches)
   }
+}
+
+spec fn step_lines_spec(mounts: [Mount], batches: [Batch]) -> [u8] {
+  batches.flat_map(batch => batch_entry(mounts, batch))
 }
 
 spec fn batch_entry(mounts: [Mount], batch: [Size]) -> [u8] {
@@ -114,7 +130,7 @@ spec fn batch_entry(mounts: [Mount], batch: [Size]) -> [u8] {
   mount = mounts.get(first) else return ""
   last = mounts.get(batch[batch.size - 1]) else return ""
   "  "
-    + label(mount)
+    + label_spec(mount)
     + (if batch.size == 1 {
       ""
     } else {
@@ -127,12 +143,16 @@ spec fn batch_entry(mounts: [Mount], batch: [Size]) -> [u8] {
     }
 }
 
+spec fn warning_section_spec(warnings: [Warning]) -> [u8] {
+  warnings.flat_map(warning => warning_entry(warning))
+}
+
 spec fn warning_entry(warning: Warning) -> [u8] {
   "Warning: line {warning.line_number} {warning.flaw.message}. "
     + if warning.is_replayed { "It was replayed.\n" } else { "It was left out.\n" }
 }
 
-spec fn verdict_entry(verdict: Verdict, hidden_count: Int, mount_count: Int) -> [u8] {
+spec fn verdict_line_spec(verdict: Verdict, hidden_count: Int, mount_count: Int) -> [u8] {
   tally = decimal_with_commas(hidden_count)
     + " of "
     + decimal_with_commas(mount_count)
@@ -145,7 +165,7 @@ spec fn verdict_entry(verdict: Verdict, hidden_count: Int, mount_count: Int) -> 
   "Verdict: INCOMPLETE. " + tally + ", going only by what could be read.\n"
 }
 
-spec fn label(mount: Mount) -> [u8] {
+spec fn label_spec(mount: Mount) -> [u8] {
   pastable_spec(mount.place)
     + " ("
     + printable_spec(mount.source)
@@ -154,7 +174,7 @@ spec fn label(mount: Mount) -> [u8] {
     + ", line {mount.line_number})"
 }
 
-spec fn culprit_label(mount: Mount) -> [u8] {
-  if mount.source.size + mount.filesystem_type.size <= 256 { return label(mount) }
+spec fn culprit_label_spec(mount: Mount) -> [u8] {
+  if mount.source.size + mount.filesystem_type.size <= 256 { return label_spec(mount) }
   pastable_spec(mount.place) + " (line {mount.line_number})"
 }

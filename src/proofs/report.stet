@@ -16,7 +16,7 @@ proof fn covered_entry_is_listed(
 ) {
   require 0 <= at < count, covered_entry(mounts, culprits, hidden, at).starts_with(part)
   decreases count
-  claim covered_entries(mounts, culprits, hidden, count).contains(part)
+  claim covered_section_spec(mounts, culprits, hidden, count).contains(part)
 
   last = covered_entry(mounts, culprits, hidden, count - 1)
   if at == count - 1 {
@@ -28,7 +28,7 @@ proof fn covered_entry_is_listed(
 
 proof fn warning_entry_is_listed(warnings: [Warning], at: Int, part: [u8]) {
   require 0 <= at < warnings.size, warning_entry(warnings[at]).starts_with(part)
-  claim warnings.flat_map(warning => warning_entry(warning)).contains(part)
+  claim warning_section_spec(warnings).contains(part)
 
   last = warning_entry(warnings[warnings.size - 1])
   if at == warnings.size - 1 {
@@ -49,14 +49,14 @@ proof fn sections_are_in_layout(
   part: [u8],
 ) {
   require part.size > 0
-  require covered_entries(
+  require covered_section_spec(
     mounts,
     culprits,
     covers.find_hidden_spec(mounts, culprits, is_rescue),
     mounts.size,
   ).contains(part)
-    or saved.warnings.flat_map(warning => warning_entry(warning)).contains(part)
-    or verdict_entry(
+    or warning_section_spec(saved.warnings).contains(part)
+    or verdict_line_spec(
       verdict,
       covers.find_hidden_spec(mounts, culprits, is_rescue).count_of(true),
       mounts.size,

@@ -1,5 +1,5 @@
 // Works out what to unmount to get a buried mount back. Every list of mounts here is in boot order.
-part rescue_rules, proofs/rescue
+part rescue_rules, rescue_guarantees, proofs/rescue
 
 import ./covers
 import ./places { Place }

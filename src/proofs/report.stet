@@ -1,4 +1,4 @@
-// Lemmas for the claims in report.stet.
+// Lemmas for the claims in report_guarantees.stet.
 part of report
 
 proof fn start_is_found(text: [u8], part: [u8]) {

@@ -1,4 +1,4 @@
-// Lemmas for the claims in rescue.stet.
+// Lemmas for the claims in rescue_guarantees.stet.
 part of rescue
 
 // A later mount that's on top of a step, or inside it, is a step too.

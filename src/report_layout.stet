@@ -12,6 +12,8 @@ spec fn layout(
   is_rescue: Bool,
   verdict: Verdict,
 ) -> [u8] {
+  require replay.are_culprits(mounts, culprits)
+
   hidden = covers.find_hidden_spec(mounts, culprits, is_rescue)
   "This report takes line order as mount order.\n"
     + (if is_rescue { exception_line_spec(saved.mounts) } else { "" })
@@ -105,17 +107,24 @@ spec fn steps_section_spec(
   place: Place,
   verdict: Verdict,
 ) -> [u8] {
+  require replay.are_culprits(mounts, culprits)
+
   if verdict is :incomplete { return "No steps: the verdict is incomplete.\n" }
-  if not replay.are_culprits(mounts, culprits) { return "" }  // A report never meets this case.
-  match rescue.plan(mounts, culprits, hidden, place) {
+
+  // `plan` claims that its target is one of the mounts. But a spec needs a value even for a call
+  // that never returns, and then there's no report.
+  plan = rescue.plan(mounts, culprits, hidden, place)
+  if plan is :reaches_closer(target) | :get_back(target, _) and target >= mounts.size { return "" }
+
+  match plan {
     :nothing_hidden => "No steps: no hidden mount holds this path.\n"
     :needs_root => "No steps: / would have to be unmounted.\n"
     :reaches_closer(target) => "No steps: this path reaches a closer mount than the hidden one. "
       + "To get that back, give "
-      + (if mounts.get(target) is some(mount) { pastable_spec(mount.place) } else { "" })
+      + pastable_spec(mounts[target].place)
       + " as PATH.\n"
     :get_back(target, batches) => "To get back "
-      + (if mounts.get(target) is some(mount) { label_spec(mount) } else { "" })
+      + label_spec(mounts[target])
       + ", unmount in this order:\n"
       + step_lines_spec(mounts, batches)
   }
@@ -125,6 +134,7 @@ spec fn step_lines_spec(mounts: [Mount], batches: [Batch]) -> [u8] {
   batches.flat_map(batch => batch_entry(mounts, batch))
 }
 
+// A plan has no batch that's empty or names a missing mount. Those only give "" to have a value.
 spec fn batch_entry(mounts: [Mount], batch: [Size]) -> [u8] {
   first = batch.first() else return ""
   mount = mounts.get(first) else return ""

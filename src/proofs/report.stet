@@ -48,7 +48,7 @@ proof fn sections_are_in_layout(
   verdict: Verdict,
   part: [u8],
 ) {
-  require part.size > 0
+  require replay.are_culprits(mounts, culprits), part.size > 0
   require covered_section_spec(
     mounts,
     culprits,

@@ -1,5 +1,5 @@
-// Gathers the steps of a rescue that repeat each other, so that they can share a line. Every list
-// of mounts here is in boot order, and a step is a position in it.
+// Gathers the steps of a rescue that repeat each other, so that they can share a line of the
+// report. Every list of mounts here is in boot order, and a step is a position in it.
 part repeats_rules
 
 import ./replay { Mount }
@@ -80,20 +80,20 @@ pub fn gather(mounts: [Mount], culprits: [Size?], steps: [Size]) -> List<Batch> 
   for turn, step in steps {
     invariant every done in 0..turn { batch_of[steps[done]] is not none }
     invariant every at, found in batch_of {
-      if found is some(line) {
-        line < batches.size and batches[line].has(at) and steps[..turn].has(at)
+      if found is some(batch_at) {
+        batch_at < batches.size and batches[batch_at].has(at) and steps[..turn].has(at)
       }
     }
 
-    invariant every line, batch in batches {
-      every member in batch { member < mounts.size and batch_of[member] == line }
+    invariant every batch_at, batch in batches {
+      every member in batch { member < mounts.size and batch_of[member] == batch_at }
     }
 
     invariant are_in_order(mounts, batches)
     invariant every at, found in batch_of {
       every later in at + 1..mounts.size {
-        if found is some(line) and overlap(mounts[at], mounts[later]) {
-          batch_of[later] is some(sooner) and sooner <= line
+        if found is some(batch_at) and overlap(mounts[at], mounts[later]) {
+          batch_of[later] is some(sooner) and sooner <= batch_at
         }
       }
     }

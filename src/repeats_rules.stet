@@ -1,4 +1,5 @@
-// Which steps have to share a line, for the claims in repeats.stet. None of this runs.
+// Which steps have to share a line of the report, for the claims in repeats.stet. None of this
+// runs.
 part of repeats
 
 pub spec fn is_repeat(one: Mount, other: Mount) -> Bool {
@@ -41,16 +42,16 @@ pub spec fn are_in_order(mounts: [Mount], batches: [Batch]) -> Bool {
         every sooner in 0..turn { batch[sooner] > step }
       }
     })
-    and every line, batch in batches {
-      every sooner in 0..line { batches[sooner][0] > batch[0] }
+    and every batch_at, batch in batches {
+      every sooner in 0..batch_at { batches[sooner][0] > batch[0] }
     }
 }
 
 // Two steps in different batches couldn't have shared a line. If they overlap, the later mount goes
 // first, so no step is in two batches either.
 pub spec fn are_rightly_apart(mounts: [Mount], batches: [Batch]) -> Bool {
-  every line, batch in batches {
-    every sooner in 0..line {
+  every batch_at, batch in batches {
+    every sooner in 0..batch_at {
       every step in batch {
         every gone in batches[sooner] {
           step < mounts.size

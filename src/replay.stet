@@ -33,7 +33,7 @@ pub spec fn are_culprits(mounts: [Mount], culprits: [Size?]) -> Bool {
   culprits.size == mounts.size and every at, culprit in culprits { is_culprit(mounts, at, culprit) }
 }
 
-// Gives each mount the position of the one that hid it, or none if it's still visible.
+// Gives each mount the position of the one that covered it, or none if it's still visible.
 pub fn find_culprits(mounts: [Mount]) -> List<Size?> {
   claim result.size == mounts.size
   claim every at, culprit in result { is_culprit(mounts, at, culprit) }
@@ -41,9 +41,9 @@ pub fn find_culprits(mounts: [Mount]) -> List<Size?> {
   // Nothing is blamed on a mount inside it, or on one whose name only begins the same way.
   claim every at, culprit in result {
     if culprit is some(by) {
-      hidden = mounts[at].place.path()
+      covered = mounts[at].place.path()
       blamed = mounts[by].place.path()
-      blamed == "/" or hidden == blamed or hidden.starts_with(blamed + "/")
+      blamed == "/" or covered == blamed or covered.starts_with(blamed + "/")
     }
   }
 
@@ -96,7 +96,7 @@ pub fn find_reached(mounts: [Mount], place: Place) -> Size? {
   claim (result is none) == mounts.all(mount => not mount.place.contains(place))
   claim if result is some(at) { at < mounts.size and mounts[at].place.contains(place) }
 
-  // It isn't hidden, and no visible mount is closer to the place.
+  // It isn't covered, and no visible mount is closer to the place.
   claim if result is some(at) { is_culprit(mounts, at, none) }
   claim if result is some(at) {
     every other, mount in mounts {

@@ -51,7 +51,7 @@ test reached {
   "", "/"                                 => none
 }
 
-test "what's reached and what's hidden match a walk down the tree of mounts" (
+test "what's reached and what's covered match a walk down the tree of mounts" (
   points: List<Names>,
   path: Names,
 ) {

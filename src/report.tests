@@ -2,7 +2,7 @@ import ./model { Names, spelled }
 
 fn report_text(contents: Str) -> Text { Report.of(SavedTable.read(contents)).text }
 
-test "a culprit that was buried in turn is marked" {
+test "a culprit that was covered in turn is marked" {
   expect report_text("a /data/x t o 0 0\nb /data t o 0 0\nc /data t o 0 0\n") == """
     This report takes line order as mount order.
 

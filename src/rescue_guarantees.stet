@@ -13,13 +13,13 @@ pub proof fn steps_get_the_mount_back(
 
   // When a step's turn comes, it's still mounted, and nothing is left on top of it or inside it.
   claim if plan(mounts, culprits, hidden, path) returns :get_back(_, batches) {
-    every line, batch in batches {
+    every batch_at, batch in batches {
       every turn, step in batch {
         step < mounts.size
-          and is_left(batches[..line], step)
+          and is_left(batches[..batch_at], step)
           and not batch[..turn].has(step)
           and every later in step + 1..mounts.size {
-            if is_left(batches[..line], later) and not batch[..turn].has(later) {
+            if is_left(batches[..batch_at], later) and not batch[..turn].has(later) {
               not mounts[later].place.contains(mounts[step].place)
                 and not mounts[step].place.contains(mounts[later].place)
             }
@@ -49,16 +49,16 @@ pub proof fn steps_get_the_mount_back(
   }
 
   if plan(mounts, culprits, hidden, path) returns :get_back(target, batches) {
-    prove every line, batch in batches {
+    prove every batch_at, batch in batches {
       every turn, step in batch {
         every later in step + 1..mounts.size {
           if repeats.overlap(mounts[step], mounts[later]) {
-            not is_left(batches[..line], later) or batch[..turn].has(later)
+            not is_left(batches[..batch_at], later) or batch[..turn].has(later)
           }
         }
       }
     } by {
-      overlap_goes_first(mounts, target, batches, line, turn, later)
+      overlap_goes_first(mounts, target, batches, batch_at, turn, later)
     }
 
     prove every later in target + 1..mounts.size {

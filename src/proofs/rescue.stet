@@ -10,23 +10,23 @@ proof fn overlap_is_step(mounts: [Mount], target: Int, step: Int, later: Int) {
   }
 }
 
-// And it's unmounted sooner, on an earlier line or on the same one.
+// And it's unmounted sooner, in an earlier batch or in the same one.
 proof fn overlap_goes_first(
   mounts: [Mount],
   target: Int,
   batches: [Batch],
-  line: Int,
+  batch_at: Int,
   turn: Int,
   later: Int,
 ) {
   require are_batched_steps(mounts, target, batches)
-  require 0 <= line < batches.size, 0 <= turn < batches[line].size
-  require batches[line][turn] < later < mounts.size
-  claim if repeats.overlap(mounts[batches[line][turn]], mounts[later]) {
-    not is_left(batches[..line], later) or batches[line][..turn].has(later)
+  require 0 <= batch_at < batches.size, 0 <= turn < batches[batch_at].size
+  require batches[batch_at][turn] < later < mounts.size
+  claim if repeats.overlap(mounts[batches[batch_at][turn]], mounts[later]) {
+    not is_left(batches[..batch_at], later) or batches[batch_at][..turn].has(later)
   }
 
-  overlap_is_step(mounts, target, batches[line][turn], later)
+  overlap_is_step(mounts, target, batches[batch_at][turn], later)
 }
 
 // Every mount after the target that holds the path is a step. One that wasn't would have been

@@ -47,11 +47,11 @@ A healthy machine's table lists /proc, /sys, /dev and /run before /, and keeps e
 - **Expected covers.** Two kinds of covered mount are listed as `Expected:`, and don't count as hidden for the verdict or the exit code. One is a `rootfs` on /. The other is an `autofs` with the option `direct` or `offset`, whose culprit is at the same place and isn't `autofs`.
 - **Steps.** With PATH, it lists what to unmount to get a buried mount back.
 
-It picks the hidden mount at or above PATH that's closest to it. On a tie, it passes over copies of the mount that PATH reaches, and takes the latest of the rest, or the latest copy if that's all there is. A copy has the same place, source and type, and isn't a `tmpfs` or `ramfs`. The steps warn of each `tmpfs` or `ramfs`, whose files may be lost.
+The mount to get back is the hidden one at or above PATH that's closest to it. On a tie, `--rescue` passes over copies of the mount that PATH reaches, and takes the latest of the rest, or the latest copy if that's all there is. A copy has the same place, source and type, and isn't a `tmpfs` or `ramfs`. The steps warn of each `tmpfs` or `ramfs`, whose files may be lost.
 
-It gives no steps if the verdict is incomplete, if no hidden mount holds PATH, or if / would have to be unmounted. Nor does it if PATH already reaches a closer mount than the hidden one, and it then says which PATH to give instead.
+There are no steps if the verdict is incomplete, if no hidden mount holds PATH, or if / would have to be unmounted. Nor are there any if PATH already reaches a closer mount than the hidden one, and the report then says which PATH to give instead.
 
-For example:
+Here is a rescue on a table like a real machine's:
 
     $ tmp/main --rescue samples/real-machine.mounts /data/photos
     This report takes line order as mount order.
